@@ -1,0 +1,43 @@
+// The simulated heater block. Power reaches it after a delay, and it then approaches the
+// temperature for that power along an exponential curve, whose time constant is the lag.
+import ./units { Degrees, Power, Reading }
+
+pub const ambient: Reading = 20
+pub const degrees_per_percent = 4  // so full power holds the block at 420 degrees
+
+pub type Lag = Int where 60 <= it <= 300  // seconds
+pub type Delay = Int where 5 <= it <= 20  // seconds
+
+pub const default_lag: Lag = 180
+pub const default_delay: Delay = 10
+
+// Finer than a reading, or a slow change would be rounded away each second.
+type Microdegrees = Int where 20_000_000 <= it <= 420_000_000
+const microdegrees_per_unit = 10_000
+
+pub type Block {
+  lag: Lag,
+  in_transit: Deque<Power>,  // the power of each of the last `delay` seconds, oldest first
+  microdegrees: Microdegrees = ambient.units * microdegrees_per_unit,
+}
+
+pub fn Block.new(lag: Lag = default_lag, delay: Delay = default_delay) -> Block {
+  var in_transit = Deque<Power>()
+  for _ in 0..delay { in_transit.push_back(0) }
+
+  Block { lag, in_transit }
+}
+
+pub fn Block.temperature(self) -> Degrees {
+  claim 20 <= result <= 420
+
+  Degrees.units((@microdegrees + microdegrees_per_unit / 2) / microdegrees_per_unit)
+}
+
+// Runs the heater for one second.
+pub fn Block.heat(edit self, power: Power) {
+  @in_transit.push_back(power)
+  arriving = @in_transit.pop_front() else panic("one was just added")
+  settles_at = (ambient.units + arriving.units * degrees_per_percent) * microdegrees_per_unit
+  @microdegrees += (settles_at - @microdegrees) / @lag
+}

@@ -1,0 +1,32 @@
+// A temperature controller and the heater block that it regulates, served over TCP. README.md lists
+// the commands.
+import cli
+import net
+import shared_state
+import tasks
+import server/listener
+import ./bench { Bench, Shared }
+import ./block { Block, Delay, Lag }
+import ./talk
+
+data Options is cli.Cli {
+  listen: net.Address,                 // where clients connect
+  lag: Lag = block.default_lag,        // the block's time constant, in seconds
+  delay: Delay = block.default_delay,  // how many seconds power takes to reach the block
+}
+
+// The exit code is 2 for a bad option, and 1 for any other failure.
+fn main() {
+  Options { listen: address, lag, delay } = cli.read<Options>("controller")
+  with Shared = shared_state.new(Bench(Block(lag, delay))) {
+    has_listened = listener.serve(
+      address.host,
+      address.port,
+      talk.options,
+      port => Console.line("listening on {address.line_with_port(port)}"),
+      connection => talk.handle_connection(edit connection),
+      talk.send_goodbye,
+    )
+    if not has_listened { tasks.quit(1) }
+  }
+}

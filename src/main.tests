@@ -1,0 +1,54 @@
+// These tests run the real main on a simulated network and clock.
+import tasks
+import server/scenarios { checkpoint, send_sigterm, write_bytes }
+
+fn with_server(flags: List<Text>, scenario: fn()) {
+  scenarios.run(main, settings: flags + ["--listen", "127.0.0.1:8090"], scenario)
+}
+
+// Sends text on the named connection, which stays open, and returns what arrives within a second.
+fn send(connection: Str, text: Str) -> Text {
+  write_bytes(connection, text, 1s).bytes().utf8_lossy()
+}
+
+test "clients share one block, which the flags describe" with scenarios {
+  with_server(["--lag", "100", "--delay", "5"], () => {
+    expect send("a", "POWER 50\r\n").starts_with("OK")
+    expect send("b", "STEP 6\n").contains(" reading=22.00 ")
+  })
+}
+
+test "a bad argument keeps the connection, and an unknown or long line closes it" with scenarios {
+  with_server([], () => {
+    expect send("a", "POWER 101\n") == "ERR bad_argument\n"
+
+    unknown = write_bytes("a", "HEAT\nPOWER 100\n", 1s)
+    expect unknown.bytes() == "ERR unknown\n"
+    expect unknown.is_closed()
+
+    long = write_bytes("b", "POWER 100{" ".repeat(300)}\n", 1s)
+    expect long.bytes() == "ERR too_long\n"
+    expect long.is_closed()
+
+    expect send("c", "STATUS\n").contains(" power=0.00")
+  })
+}
+
+test "clients that step at once each get their own stretch of time" with scenarios {
+  with_server([], () => {
+    replies = simulate(only: [], () => tasks.map_index(3, i => send("client-{i}", "STEP 10\n")))
+    times = replies.filter_map(reply => reply.words().get(1).map(word => Text(word)))
+    expect times.sorted() == ["time=10", "time=20", "time=30"]
+  })
+}
+
+test "a shutdown doesn't wait for an idle client" with scenarios {
+  with_server([], () => {
+    expect send("a", "STATUS\n").starts_with("OK")
+    since = checkpoint()
+    send_sigterm()
+    expect since.exit_codes() == [0]
+    elapsed_ms = checkpoint().at - since.at
+    expect elapsed_ms < 1000
+  })
+}
