@@ -7,17 +7,19 @@ import tasks
 import server/listener
 import ./bench { Bench, Shared }
 import ./block { Block, Delay, Lag }
+import ./clock
 import ./talk
 
 data Options is cli.Cli {
-  listen: net.Address,                 // where clients connect
-  lag: Lag = block.default_lag,        // the block's time constant, in seconds
+  listen: net.Address,  // where clients connect
+  speed: clock.Speed = 1,  // simulated seconds for each real one, or 0 to move only by STEP
+  lag: Lag = block.default_lag,  // the block's time constant, in seconds
   delay: Delay = block.default_delay,  // how many seconds power takes to reach the block
 }
 
 // The exit code is 2 for a bad option, and 1 for any other failure.
 fn main() {
-  Options { listen: address, lag, delay } = cli.read<Options>("controller")
+  Options { listen: address, speed, lag, delay } = cli.read<Options>("controller")
   with Shared = shared_state.new(Bench(Block(lag, delay))) {
     has_listened = listener.serve(
       address.host,
@@ -26,6 +28,7 @@ fn main() {
       port => Console.line("listening on {address.line_with_port(port)}"),
       connection => talk.handle_connection(edit connection),
       talk.send_goodbye,
+      background: () => clock.keep_time(speed),
     )
     if not has_listened { tasks.quit(1) }
   }

@@ -1,6 +1,6 @@
 // These tests run the real main on a simulated network and clock.
 import tasks
-import server/scenarios { checkpoint, send_sigterm, write_bytes }
+import server/scenarios { checkpoint, move_clock, send_sigterm, wait, write_bytes }
 
 fn with_server(flags: List<Text>, scenario: fn()) {
   scenarios.run(main, settings: flags + ["--listen", "127.0.0.1:8090"], scenario)
@@ -11,8 +11,13 @@ fn send(connection: Str, text: Str) -> Text {
   write_bytes(connection, text, 1s).bytes().utf8_lossy()
 }
 
+fn time_in(reply: Str) -> Int {
+  rest = reply.strip_prefix("OK time=") else panic("that isn't a status")
+  rest.cut(' ').0.to_int() else panic("that isn't a time")
+}
+
 test "clients share one block, which the flags describe" with scenarios {
-  with_server(["--lag", "100", "--delay", "5"], () => {
+  with_server(["--speed", "0", "--lag", "100", "--delay", "5"], () => {
     expect send("a", "POWER 50\r\n").starts_with("OK")
     expect send("b", "STEP 6\n").contains(" reading=22.00 ")
   })
@@ -35,10 +40,22 @@ test "a bad argument keeps the connection, and an unknown or long line closes it
 }
 
 test "clients that step at once each get their own stretch of time" with scenarios {
-  with_server([], () => {
+  with_server(["--speed", "0"], () => {
     replies = simulate(only: [], () => tasks.map_index(3, i => send("client-{i}", "STEP 10\n")))
-    times = replies.filter_map(reply => reply.words().get(1).map(word => Text(word)))
-    expect times.sorted() == ["time=10", "time=20", "time=30"]
+    expect replies.map(reply => time_in(reply)).sorted() == [10, 20, 30]
+  })
+}
+
+test "time passes at the chosen speed, whatever the date does" with scenarios {
+  speed = each(0, 1, 60, 1000)
+  with_server(["--speed", "{speed}"], () => {
+    before = time_in(send("a", "STATUS\n"))
+    move_clock(-1h)
+    wait(9.9s)  // A send takes the other tenth of a second.
+    passed = time_in(send("a", "STATUS\n")) - before
+
+    // The bench may be up to one check of the clock behind.
+    expect (passed - 10 * speed).abs() <= speed.ceil_div(20)
   })
 }
 

@@ -1,0 +1,22 @@
+// Keeps the bench's simulated time moving with real time.
+import shared_state
+import tasks
+import ./bench { Shared, Step }
+
+// Simulated seconds for each real second. At 0, only the STEP command moves time.
+pub type Speed = Int where 0 <= it <= 1_000
+
+const check_interval = 50ms
+
+// Runs until it's canceled. It counts from its start, so waking late loses no time.
+pub fn keep_time(speed: Speed) {
+  if speed == 0 { return }
+  start = Clock.monotonic()
+  var seconds_run = 0
+  while tasks.sleep(check_interval) is :woke {
+    seconds_due = ((Clock.monotonic() - start) * speed).seconds()
+    seconds = Step.of(min(seconds_due - seconds_run, bench.max_step)) else continue
+    shared_state.change(Shared, (state, _) => state.run(seconds))
+    seconds_run += seconds
+  }
+}
