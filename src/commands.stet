@@ -1,17 +1,35 @@
 // Carries out a command on the bench, and words the reply.
 import ./bench { Bench }
+import ./controller { Mode }
+import ./pid { Gains }
 import ./protocol { Command }
 
 pub fn run(edit bench: Bench, command: Command) -> Text {
   match command {
-    :status => {}
+    :status | :show_gains => {}
+    :set_target(target) => bench.controller.set_target(target)
+    :automatic => bench.controller.switch_to_automatic()
+    :manual => bench.controller.switch_to_manual()
     :set_power(power) => bench.controller.set_power(power)
+    :set_gains(gains) => bench.controller.set_gains(gains)
     :step(seconds) => bench.run(seconds)
   }
 
-  "OK {status(bench)}"
+  match command {
+    :show_gains | :set_gains(_) => "OK {describe_gains(bench.controller.gains)}"
+    else => "OK {status(bench)}"
+  }
 }
 
 fn status(bench: Bench) -> Text {
-  "time={bench.time} reading={bench.controller.reading} power={bench.controller.power}"
+  panel = bench.controller
+  "time={bench.time} mode={mode_name(panel.mode)} target={panel.target}"
+    + " reading={panel.reading} power={panel.power}"
 }
+
+table mode_name(mode: Mode) -> Str {
+  :manual       => "manual"
+  :automatic(_) => "auto"
+}
+
+fn describe_gains(gains: Gains) -> Text { "kp={gains.kp} ki={gains.ki} kd={gains.kd}" }

@@ -1,8 +1,17 @@
 // Reads a line as a command. README.md describes each of them.
 import ./bench { Step }
-import ./units { Percent, Power }
+import ./pid { Gain, Gains, GainValue }
+import ./units { Degrees, Percent, Power, Target }
 
-pub type Command = status | set_power(Power) | step(Step)
+pub type Command =
+  | status
+  | set_target(Target)
+  | automatic
+  | manual
+  | set_power(Power)
+  | show_gains
+  | set_gains(Gains)
+  | step(Step)
 
 pub type ParseError =
   | unknown       // The first word isn't a command.
@@ -15,7 +24,11 @@ pub fn parse(line: [u8]) -> Command {
   arguments = words[1..]
   command: Command? = match verb {
     "status" => alone(arguments, :status)
+    "target" => parse_target(arguments)
+    "auto" => alone(arguments, :automatic)
+    "manual" => alone(arguments, :manual)
     "power" => parse_power(arguments)
+    "gains" => parse_gains(arguments)
     "step" => parse_step(arguments)
     else => fail ParseError.unknown
   }
@@ -27,10 +40,23 @@ fn alone(arguments: [Str], command: Command) -> Command? {
   if arguments.is_empty() { command } else { none }
 }
 
+fn parse_target(arguments: [Str]) -> Command? {
+  [target] = arguments else return none
+  :set_target(try Target.of(try Degrees.read(target)))
+}
+
 fn parse_power(arguments: [Str]) -> Command? {
   [power] = arguments else return none
   :set_power(try Power.of(try Percent.read(power)))
 }
+
+fn parse_gains(arguments: [Str]) -> Command? {
+  if arguments.is_empty() { return :show_gains }
+  [kp, ki, kd] = arguments else return none
+  :set_gains(Gains { kp: try parse_gain(kp), ki: try parse_gain(ki), kd: try parse_gain(kd) })
+}
+
+fn parse_gain(word: Str) -> Gain? { Gain.of(try GainValue.read(word)) }
 
 fn parse_step(arguments: [Str]) -> Command? {
   [seconds] = arguments else return none

@@ -4,7 +4,8 @@ import shared_state
 import server/listener
 import ./bench { Shared }
 import ./commands
-import ./protocol
+import ./controller { Refusal }
+import ./protocol { ParseError }
 
 const max_line_size = 256
 
@@ -21,8 +22,9 @@ pub fn handle_connection(edit connection: listener.Connection) {
     reply = respond(line) catch e {
       match e {
         // The client may be speaking another protocol, so its later lines mustn't run as commands.
-        :unknown => return connection.send("ERR unknown\n")
-        :bad_argument => "ERR bad_argument"
+        ParseError(:unknown) => return connection.send("ERR unknown\n")
+        ParseError(reason) => "ERR {reason.name}"
+        Refusal(reason) => "ERR {reason.name}"
       }
     }
 

@@ -6,3 +6,4 @@ pub type Percent = Decimal(2)
 
 pub type Reading = Degrees where 0 <= it <= 500  // the sensor's range
 pub type Power = Percent where 0 <= it <= 100
+pub type Target = Degrees where 0 <= it <= 400

@@ -1,0 +1,61 @@
+// The PID loop, which sets power from the present, accumulated and changing error.
+import ./units { Percent, Power, Reading, Target }
+
+pub type GainValue = Decimal(4)
+pub type Gain = GainValue where 0 <= it <= 100_000
+
+pub data Gains {
+  kp: Gain,  // percent for each degree of error
+  ki: Gain,  // percent for each degree of error, each second
+  kd: Gain,  // percent for each degree per second that the reading moves
+}
+
+// Sluggish, but stable on every block that the flags allow.
+pub const factory_gains = Gains { kp: 0.5, ki: 0.003, kd: 0 }
+
+// A new loop may move the power this far in its first second, twice as far in its next, and so on.
+const easing: Power = 0.5
+
+// The terms are in millionths of a percent, which is a gain's unit times a reading's.
+const term_per_unit = 10_000
+const full_power_term = 100_000_000
+
+// Ten-thousandths of a degree per second.
+type Slope = Int where -5_000_000 <= it <= 5_000_000
+const slope_per_unit = 100
+const slope_smoothing = 4  // seconds, so that noise doesn't thrash the heater
+
+pub type Loop {
+  accumulated: Int,  // the integral term
+  slope: Slope = 0,
+  pub readonly max_change: Power = easing,  // how far the power may move in the next second
+} where 0 <= accumulated <= full_power_term
+
+// Starts as if the loop itself had arrived at this power, so it carries on from there.
+pub fn Loop.new(power: Power) -> Loop { Loop { accumulated: power.units * term_per_unit } }
+
+// What the loop is told each second.
+pub data Input { target: Target, reading: Reading, last_reading: Reading, power: Power }
+
+pub fn Loop.next_power(edit self, gains: Gains, input: Input) -> Power {
+  claim (result - input.power).abs() <= old @max_change
+
+  // The slope is the reading's and not the error's, so a new target gives it no kick.
+  rise = (input.reading - input.last_reading).units * slope_per_unit
+  @slope += (rise - @slope) / slope_smoothing
+
+  error = (input.target - input.reading).units
+  present = gains.kp.units * error
+  changing = -gains.kd.units * @slope / slope_per_unit
+  demand = Percent.units((present + @accumulated + changing) / term_per_unit)
+  power = demand.clamp(max(input.power - @max_change, 0), min(input.power + @max_change, 100))
+
+  // Error that the heater can't act on mustn't pile up, or it would come out later as overshoot.
+  is_held_back = if error > 0 { power < demand } else { power > demand }
+  if not is_held_back {
+    @accumulated = (@accumulated + gains.ki.units * error).clamp(0, full_power_term)
+  }
+
+  @max_change = min(@max_change + easing, 100)
+  power
+}

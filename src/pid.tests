@@ -1,0 +1,39 @@
+// Returns a loop at 50% that has finished easing in.
+fn steady_loop() -> Loop { Loop { ..Loop(50), max_change: 100 } }
+
+fn at(reading: Reading, last_reading: Reading) -> Input {
+  Input { target: 200, reading, last_reading, power: 50 }
+}
+
+test "the present error moves the power by kp for each degree" {
+  var pid = steady_loop()
+  gains = Gains { kp: 2.5, ki: 0, kd: 0 }
+  expect pid.next_power(gains, at(196, 196)) == 60
+  expect pid.next_power(gains, at(202, 202)) == 45
+}
+
+test "a lasting error adds ki for each degree, each second" {
+  var pid = steady_loop()
+  gains = Gains { kp: 0, ki: 0.1, kd: 0 }
+  for second in 0..10 {
+    expect pid.next_power(gains, at(190, 190)) == 50 + Percent(second)
+  }
+}
+
+test "a rising reading takes off kd for each degree per second" {
+  var pid = steady_loop()
+  gains = Gains { kp: 0, ki: 0, kd: 10 }
+  expect pid.next_power(gains, at(202, 200)) == 45
+  for _ in 0..60 { _ = pid.next_power(gains, at(202, 200)) }
+
+  expect pid.next_power(gains, at(202, 200)) == 30
+}
+
+test "error doesn't pile up while the heater is flat out or off" {
+  var pid = steady_loop()
+  gains = Gains { kp: 2, ki: 0.1, kd: 0 }
+  far: Reading = each(100, 300)
+  for _ in 0..1000 { _ = pid.next_power(gains, at(far, far)) }
+
+  expect pid.next_power(gains, at(200, 200)) == 50
+}
