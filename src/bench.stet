@@ -2,6 +2,7 @@
 import shared_state { SharedState }
 import ./block { Block }
 import ./controller { Controller }
+import ./sensor { Sensor }
 
 pub shared port Shared = SharedState<Bench>
 
@@ -11,6 +12,7 @@ pub type Step = Int where 1 <= it <= max_step
 
 pub type Bench {
   pub controller: Controller,
+  pub sensor: Sensor = Sensor {},
   pub readonly block: Block,
   pub readonly time: Int = 0,  // simulated seconds since the start
 }
@@ -26,5 +28,5 @@ pub fn Bench.run(edit self, seconds: Step) {
 fn Bench.tick(edit self) {
   @time += 1
   @block.heat(@controller.power)
-  @controller.sample(@block.temperature())
+  @controller.sample(@sensor.measure(@block.temperature()))
 }

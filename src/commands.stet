@@ -3,6 +3,7 @@ import ./bench { Bench }
 import ./controller { Mode }
 import ./pid { Gains }
 import ./protocol { Command }
+import ./units { Reading }
 
 pub fn run(edit bench: Bench, command: Command) -> Text {
   match command {
@@ -12,6 +13,8 @@ pub fn run(edit bench: Bench, command: Command) -> Text {
     :manual => bench.controller.switch_to_manual()
     :set_power(power) => bench.controller.set_power(power)
     :set_gains(gains) => bench.controller.set_gains(gains)
+    :reset => bench.controller.reset()
+    :set_sensor(condition) => bench.sensor.condition = condition
     :step(seconds) => bench.run(seconds)
   }
 
@@ -23,13 +26,17 @@ pub fn run(edit bench: Bench, command: Command) -> Text {
 
 fn status(bench: Bench) -> Text {
   panel = bench.controller
+  fault = if panel.mode is :faulted(reason) { reason.name } else { "none" }
   "time={bench.time} mode={mode_name(panel.mode)} target={panel.target}"
-    + " reading={panel.reading} power={panel.power}"
+    + " reading={describe_reading(panel.reading)} power={panel.power} fault={fault}"
 }
 
 table mode_name(mode: Mode) -> Str {
   :manual       => "manual"
   :automatic(_) => "auto"
+  :faulted(_)   => "fault"
 }
+
+fn describe_reading(reading: Reading?) -> Text { reading?.text() else "none" }
 
 fn describe_gains(gains: Gains) -> Text { "kp={gains.kp} ki={gains.ki} kd={gains.kd}" }

@@ -20,11 +20,11 @@ fn bench_after(lines: [Str]) -> Bench {
 test "manual power heats the block" {
   var bench = Bench()
   expect send(edit bench, "POWER 25")
-    == "OK time=0 mode=manual target=20.00 reading=20.00 power=25.00"
+    == "OK time=0 mode=manual target=20.00 reading=20.00 power=25.00 fault=none"
   expect send(edit bench, "STEP 10")
-    == "OK time=10 mode=manual target=20.00 reading=20.00 power=25.00"
+    == "OK time=10 mode=manual target=20.00 reading=20.00 power=25.00 fault=none"
   expect send(edit bench, " step  3600 ")
-    == "OK time=3610 mode=manual target=20.00 reading=120.00 power=25.00"
+    == "OK time=3610 mode=manual target=20.00 reading=120.00 power=25.00 fault=none"
 }
 
 test "a line that isn't a command is unknown" {
@@ -48,6 +48,7 @@ test "a bad argument is refused" {
     "GAINS 1 2",
     "GAINS 1 -2 3",
     "GAINS 1 2 100001",
+    "SENSOR melted",
     "STEP 0",
     "STEP 3601",
     "STEP 1.5",
@@ -98,4 +99,26 @@ test "far from the target, automatic eases in" {
     send_all(edit bench, ["AUTO", "STEP 1"])  // Repeating AUTO doesn't restart the loop.
     expect bench.controller.power == power
   }
+}
+
+// ## Faults
+
+test "a broken wire turns the heater off until it's mended and the fault is reset" {
+  var bench = bench_after(["TARGET 200", "POWER 45", "STEP 3600", each("MANUAL", "AUTO")])
+  expect send(edit bench, "RESET") == "ERR no_fault"
+  send_all(edit bench, ["SENSOR open"])
+  expect send(edit bench, "STEP 1")
+    == "OK time=3601 mode=fault target=200.00 reading=none power=0.00 fault=sensor_open"
+  expect send(edit bench, "RESET") == "ERR sensor_open"
+
+  send_all(edit bench, ["SENSOR ok", "STEP 3600"])
+  for line in ["AUTO", "MANUAL", "POWER 5"] { expect send(edit bench, line) == "ERR faulted" }
+
+  expect send(edit bench, "STATUS")
+    == "OK time=7201 mode=fault target=200.00 reading=20.00 power=0.00 fault=sensor_open"
+  expect send(edit bench, "RESET")
+    == "OK time=7201 mode=manual target=200.00 reading=20.00 power=0.00 fault=none"
+
+  send_all(edit bench, ["AUTO", "STEP 3600"])
+  expect (bench.block.temperature() - 200).abs() <= 0.1
 }

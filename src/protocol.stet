@@ -1,6 +1,7 @@
 // Reads a line as a command. README.md describes each of them.
 import ./bench { Step }
 import ./pid { Gain, Gains, GainValue }
+import ./sensor
 import ./units { Degrees, Percent, Power, Target }
 
 pub type Command =
@@ -11,6 +12,8 @@ pub type Command =
   | set_power(Power)
   | show_gains
   | set_gains(Gains)
+  | reset
+  | set_sensor(sensor.Condition)
   | step(Step)
 
 pub type ParseError =
@@ -29,6 +32,8 @@ pub fn parse(line: [u8]) -> Command {
     "manual" => alone(arguments, :manual)
     "power" => parse_power(arguments)
     "gains" => parse_gains(arguments)
+    "reset" => alone(arguments, :reset)
+    "sensor" => parse_sensor(arguments)
     "step" => parse_step(arguments)
     else => fail ParseError.unknown
   }
@@ -57,6 +62,11 @@ fn parse_gains(arguments: [Str]) -> Command? {
 }
 
 fn parse_gain(word: Str) -> Gain? { Gain.of(try GainValue.read(word)) }
+
+fn parse_sensor(arguments: [Str]) -> Command? {
+  [condition] = arguments else return none
+  :set_sensor(try sensor.Condition.from_name(condition))
+}
 
 fn parse_step(arguments: [Str]) -> Command? {
   [seconds] = arguments else return none
