@@ -10,9 +10,12 @@ pub shared port Shared = SharedState<Bench>
 pub const max_step = 3_600
 pub type Step = Int where 1 <= it <= max_step
 
+pub type Heater = ok | dead
+
 pub type Bench {
   pub controller: Controller,
-  pub sensor: Sensor = Sensor {},
+  pub sensor: Sensor = Sensor(),
+  pub heater: Heater = :ok,
   pub readonly block: Block,
   pub readonly time: Int = 0,  // simulated seconds since the start
 }
@@ -26,7 +29,12 @@ pub fn Bench.run(edit self, seconds: Step) {
 }
 
 fn Bench.tick(edit self) {
+  // While there's a fault, the block is given no power.
+  claim before Block.heat(_, power) {
+    if old @controller.mode is :faulted(_) { power == 0 }
+  }
+
   @time += 1
-  @block.heat(@controller.power)
+  @block.heat(if @heater is :dead { 0 } else { @controller.power })
   @controller.sample(@sensor.measure(@block.temperature()))
 }

@@ -15,6 +15,7 @@ pub fn run(edit bench: Bench, command: Command) -> Text {
     :set_gains(gains) => bench.controller.set_gains(gains)
     :reset => bench.controller.reset()
     :set_sensor(condition) => bench.sensor.condition = condition
+    :set_heater(heater) => bench.heater = heater
     :step(seconds) => bench.run(seconds)
   }
 

@@ -1,5 +1,5 @@
 import ./block { Block, Delay, Lag }
-import ./units { Power, Target }
+import ./units { Degrees, Power, Target }
 
 // Answers a line as talk.stet does.
 fn send(edit bench: Bench, line: Str) -> Text {
@@ -49,6 +49,7 @@ test "a bad argument is refused" {
     "GAINS 1 -2 3",
     "GAINS 1 2 100001",
     "SENSOR melted",
+    "HEATER",
     "STEP 0",
     "STEP 3601",
     "STEP 1.5",
@@ -121,4 +122,91 @@ test "a broken wire turns the heater off until it's mended and the fault is rese
 
   send_all(edit bench, ["AUTO", "STEP 3600"])
   expect (bench.block.temperature() - 200).abs() <= 0.1
+}
+
+test "heating that produces no rise latches a fault before the block runs away" {
+  var bench = bench_after(["GAINS 3 0.03 20", "TARGET 200", "AUTO", "STEP 3600"])
+  send_all(edit bench, [each("SENSOR stuck", "SENSOR loose", "HEATER dead"), "TARGET 220"])
+  for _ in 0..90 {
+    bench.run(1)
+    expect bench.block.temperature() < 270
+  }
+
+  expect send(edit bench, "STATUS").ends_with(" power=0.00 fault=no_rise")
+
+  // The first reason is kept.
+  send_all(edit bench, ["SENSOR open"])
+  expect send(edit bench, "STEP 3600").ends_with(" power=0.00 fault=no_rise")
+  expect bench.block.temperature() == 20
+}
+
+test "a sensor that sticks above the target is noticed too, and again after a reset" {
+  var bench = bench_after(["TARGET 200", "AUTO", "STEP 3600", "SENSOR stuck", "TARGET 100"])
+  expect send(edit bench, "STEP 120").ends_with(" reading=200.00 power=0.00 fault=no_fall")
+  expect send(edit bench, "RESET").ends_with(" fault=none")
+  expect send(edit bench, "STEP 120").ends_with(" fault=no_fall")
+
+  // The reading leaps down when the sensor is mended, and that mustn't count against it.
+  send_all(edit bench, ["SENSOR ok", "RESET", "AUTO"])
+  expect send(edit bench, "STEP 3600").ends_with(" fault=none")
+}
+
+type Seconds = Int where 1 <= it <= 120
+
+// Heat that the watchdog lets through is at most 3,100 percent-seconds, at four degrees each over
+// the lag, on top of the 20 degrees that its allowance holds.
+test "no pattern of power takes the block far past a stuck reading" (
+  lag: Lag,
+  delay: Delay,
+  start: Power,
+  pattern: List<(Power, Seconds)>,
+) {
+  var bench = Bench(Block(lag, delay))
+  send_all(edit bench, ["POWER {start}", "STEP 3600", "SENSOR stuck"])
+  limit = bench.block.temperature() + 20 + Degrees(4 * 3100 / lag + 1)
+  for (power, seconds) in pattern + [(100, 120)] {
+    _ = send(edit bench, "POWER {power}")
+    for _ in 0..seconds {
+      bench.run(1)
+      expect bench.block.temperature() <= limit
+    }
+  }
+}
+
+// ## Any commands in any order
+
+// Commands seldom come one second apart, so each is followed by a pause.
+type Script = List<(Command, Seconds)>
+
+fn breaks_something(command: Command) -> Bool {
+  command is :set_heater(:dead) | :set_sensor(:open | :stuck | :loose)
+}
+
+test "a healthy block never gets a fault" (lag: Lag, delay: Delay, script: Script) {
+  var bench = Bench(Block(lag, delay))
+  for (command, pause) in script {
+    if breaks_something(command) { continue }
+    _ = run(edit bench, command) catch _ {}
+    bench.run(pause)
+    expect bench.controller.mode is not :faulted(_)
+  }
+}
+
+test "nor do the hardest swings of power, on the slowest and fastest blocks" {
+  var bench = Bench(Block(each(60, 300), each(5, 20)))
+  seconds = each(1, 19, 20, 21, 31, 40, 100, 3600)
+  for _ in 0..10 {
+    send_all(edit bench, ["POWER 100", "STEP {seconds}", "POWER 0", "STEP {seconds}"])
+  }
+
+  expect bench.controller.mode is :manual
+}
+
+test "a refused command changes nothing" (script: Script) {
+  var bench = Bench()
+  for (command, pause) in script {
+    before = copy bench
+    _ = run(edit bench, command) catch _ { expect bench.controller == before.controller }
+    bench.run(pause)
+  }
 }

@@ -1,9 +1,10 @@
 // The controller. It knows the block only by the readings that it's given, one each second.
 import ./pid { Gains, Loop }
 import ./units { Power, Reading, Target }
+import ./watchdog { Watchdog }
 
 pub type Mode = manual | automatic(Loop) | faulted(Fault)
-pub type Fault = sensor_open
+pub type Fault = sensor_open | no_rise | no_fall
 
 // Why a command doesn't apply just now.
 pub type Refusal = not_manual | faulted | no_fault | sensor_open
@@ -14,6 +15,7 @@ pub type Controller {
   pub readonly power: Power = 0,
   pub readonly target: Target = 20,
   pub readonly gains: Gains = pid.factory_gains,
+  watchdog: Watchdog = Watchdog(),
 }
   // **Broken sensor.** With no reading there's a fault, and with a fault the heater is off.
   claim if @reading is none { @mode is :faulted(_) }
@@ -61,10 +63,12 @@ fn Controller.check_not_faulted(self) {
   if @mode is :faulted(_) { fail Refusal.faulted }
 }
 
-fn Controller.latch(edit self, fault: Fault) {
-  if @mode is :faulted(_) { return }
-  @power = 0
-  @mode = :faulted(fault)
+fn Controller.find_fault(edit self, measured: Reading?) -> Fault? {
+  reading = measured else return :sensor_open
+  match try @watchdog.observe(@power, reading) {
+    :no_rise => :no_rise
+    :no_fall => :no_fall
+  }
 }
 
 pub fn Controller.reset(edit self) {
@@ -75,6 +79,7 @@ pub fn Controller.reset(edit self) {
   if @mode is not :faulted(_) { fail Refusal.no_fault }
   if @reading is none { fail Refusal.sensor_open }
   @mode = :manual
+  @watchdog = Watchdog()
 }
 
 // ## Each second
@@ -87,7 +92,11 @@ pub fn Controller.sample(edit self, measured: Reading?) {
     @mode is :faulted(_) or (@power - old @power).abs() <= before.max_change
   }
 
-  if measured is none { @latch(:sensor_open) }
+  if @mode is not :faulted(_) and @find_fault(measured) is some(fault) {
+    @power = 0
+    @mode = :faulted(fault)
+  }
+
   if measured is some(reading) and @reading is some(last_reading) {
     @regulate(reading, last_reading)
   }

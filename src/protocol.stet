@@ -1,5 +1,5 @@
 // Reads a line as a command. README.md describes each of them.
-import ./bench { Step }
+import ./bench { Heater, Step }
 import ./pid { Gain, Gains, GainValue }
 import ./sensor
 import ./units { Degrees, Percent, Power, Target }
@@ -14,6 +14,7 @@ pub type Command =
   | set_gains(Gains)
   | reset
   | set_sensor(sensor.Condition)
+  | set_heater(Heater)
   | step(Step)
 
 pub type ParseError =
@@ -34,6 +35,7 @@ pub fn parse(line: [u8]) -> Command {
     "gains" => parse_gains(arguments)
     "reset" => alone(arguments, :reset)
     "sensor" => parse_sensor(arguments)
+    "heater" => parse_heater(arguments)
     "step" => parse_step(arguments)
     else => fail ParseError.unknown
   }
@@ -66,6 +68,11 @@ fn parse_gain(word: Str) -> Gain? { Gain.of(try GainValue.read(word)) }
 fn parse_sensor(arguments: [Str]) -> Command? {
   [condition] = arguments else return none
   :set_sensor(try sensor.Condition.from_name(condition))
+}
+
+fn parse_heater(arguments: [Str]) -> Command? {
+  [heater] = arguments else return none
+  :set_heater(try Heater.from_name(heater))
 }
 
 fn parse_step(arguments: [Str]) -> Command? {

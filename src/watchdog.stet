@@ -1,0 +1,43 @@
+// Notices when the reading stops answering the heater.
+//
+// The block's rating says what power holds it at a given reading. More than that has to make the
+// reading rise, and less has to make it fall. The watchdog adds up the difference, and doesn't time
+// a spell of full power, so it also works at part power and can't be put off by short pauses.
+import ./block
+import ./units { Degrees, Percent, Power, Reading }
+
+const allowance: Percent = 5  // A difference this small isn't counted.
+const answer: Degrees = 2     // The reading has answered once it has moved this far.
+
+// In percent-seconds. The longest delay hides 2,000 of them, and the rest moves even the slowest
+// block by 13 degrees, which is more than `answer` plus the sensor's noise.
+const max_unanswered: Percent = 3_000
+
+pub type Alarm = no_rise | no_fall
+
+pub type Watchdog { heating: Tally = Tally {}, cooling: Tally = Tally {} }
+
+pub fn Watchdog.new() -> Watchdog { Watchdog {} }
+
+// Takes the power of the last second, and the reading at its end.
+pub fn Watchdog.observe(edit self, power: Power, reading: Reading) -> Alarm? {
+  holding_power = Percent.units((reading - block.ambient).units / block.degrees_per_percent)
+  @heating.add(power - holding_power, reading)
+  @cooling.add(holding_power - power, -reading)
+  if @heating.is_overdue() { :no_rise } else if @cooling.is_overdue() { :no_fall } else { none }
+}
+
+// How much the heater has pushed one way since the reading last moved that way. For cooling, both
+// are negated.
+type Tally { unanswered: Percent = 0, start: Degrees = 0 }
+
+fn Tally.add(edit self, push: Percent, position: Degrees) {
+  if @unanswered == 0 or position >= @start + answer {
+    @unanswered = 0
+    @start = position
+  }
+
+  @unanswered = max(@unanswered + push - allowance, 0)
+}
+
+fn Tally.is_overdue(self) -> Bool { @unanswered > max_unanswered }
