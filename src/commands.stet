@@ -1,18 +1,22 @@
 // Carries out a command on the bench, and words the reply.
 import ./bench { Bench }
-import ./controller { Mode }
+import ./controller { Mode, Refusal }
 import ./pid { Gains }
 import ./protocol { Command }
+import ./tuner { Proposal }
 import ./units { Reading }
 
 pub fn run(edit bench: Bench, command: Command) -> Text {
   match command {
-    :status | :show_gains => {}
+    :status | :show_gains | :show_proposal => {}
     :set_target(target) => bench.controller.set_target(target)
     :automatic => bench.controller.switch_to_automatic()
     :manual => bench.controller.switch_to_manual()
     :set_power(power) => bench.controller.set_power(power)
     :set_gains(gains) => bench.controller.set_gains(gains)
+    :tune => bench.controller.start_tuning()
+    :abort => bench.controller.abort_tuning()
+    :accept => bench.controller.accept_proposal()
     :reset => bench.controller.reset()
     :set_sensor(condition) => bench.sensor.condition = condition
     :set_heater(heater) => bench.heater = heater
@@ -20,7 +24,9 @@ pub fn run(edit bench: Bench, command: Command) -> Text {
   }
 
   match command {
-    :show_gains | :set_gains(_) => "OK {describe_gains(bench.controller.gains)}"
+    :show_gains | :set_gains(_) | :accept => "OK {describe_gains(bench.controller.gains)}"
+    :show_proposal =>
+      "OK {describe_proposal(bench.controller.proposal else fail Refusal.no_proposal)}"
     else => "OK {status(bench)}"
   }
 }
@@ -29,15 +35,23 @@ fn status(bench: Bench) -> Text {
   panel = bench.controller
   fault = if panel.mode is :faulted(reason) { reason.name } else { "none" }
   "time={bench.time} mode={mode_name(panel.mode)} target={panel.target}"
-    + " reading={describe_reading(panel.reading)} power={panel.power} fault={fault}"
+    + " reading={describe_reading(panel.reading)} power={panel.power}"
+    + " tuning={panel.outcome.name} fault={fault}"
 }
 
 table mode_name(mode: Mode) -> Str {
   :manual       => "manual"
   :automatic(_) => "auto"
+  :tuning(_, _) => "tune"
   :faulted(_)   => "fault"
 }
 
 fn describe_reading(reading: Reading?) -> Text { reading?.text() else "none" }
 
 fn describe_gains(gains: Gains) -> Text { "kp={gains.kp} ki={gains.ki} kd={gains.kd}" }
+
+fn describe_proposal(proposal: Proposal) -> Text {
+  periods = proposal.swings.map(swing => "{swing.period()}").join(",")
+  heights = proposal.swings.map(swing => "{swing.height()}").join(",")
+  "{describe_gains(proposal.gains)} periods={periods} heights={heights}"
+}

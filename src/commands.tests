@@ -20,11 +20,11 @@ fn bench_after(lines: [Str]) -> Bench {
 test "manual power heats the block" {
   var bench = Bench()
   expect send(edit bench, "POWER 25")
-    == "OK time=0 mode=manual target=20.00 reading=20.00 power=25.00 fault=none"
+    == "OK time=0 mode=manual target=20.00 reading=20.00 power=25.00 tuning=never_run fault=none"
   expect send(edit bench, "STEP 10")
-    == "OK time=10 mode=manual target=20.00 reading=20.00 power=25.00 fault=none"
+    == "OK time=10 mode=manual target=20.00 reading=20.00 power=25.00 tuning=never_run fault=none"
   expect send(edit bench, " step  3600 ")
-    == "OK time=3610 mode=manual target=20.00 reading=120.00 power=25.00 fault=none"
+    == "OK time=3610 mode=manual target=20.00 reading=120.00 power=25.00 tuning=never_run fault=none"
 }
 
 test "a line that isn't a command is unknown" {
@@ -109,16 +109,16 @@ test "a broken wire turns the heater off until it's mended and the fault is rese
   expect send(edit bench, "RESET") == "ERR no_fault"
   send_all(edit bench, ["SENSOR open"])
   expect send(edit bench, "STEP 1")
-    == "OK time=3601 mode=fault target=200.00 reading=none power=0.00 fault=sensor_open"
+    == "OK time=3601 mode=fault target=200.00 reading=none power=0.00 tuning=never_run fault=sensor_open"
   expect send(edit bench, "RESET") == "ERR sensor_open"
 
   send_all(edit bench, ["SENSOR ok", "STEP 3600"])
   for line in ["AUTO", "MANUAL", "POWER 5"] { expect send(edit bench, line) == "ERR faulted" }
 
   expect send(edit bench, "STATUS")
-    == "OK time=7201 mode=fault target=200.00 reading=20.00 power=0.00 fault=sensor_open"
+    == "OK time=7201 mode=fault target=200.00 reading=20.00 power=0.00 tuning=never_run fault=sensor_open"
   expect send(edit bench, "RESET")
-    == "OK time=7201 mode=manual target=200.00 reading=20.00 power=0.00 fault=none"
+    == "OK time=7201 mode=manual target=200.00 reading=20.00 power=0.00 tuning=never_run fault=none"
 
   send_all(edit bench, ["AUTO", "STEP 3600"])
   expect (bench.block.temperature() - 200).abs() <= 0.1
@@ -132,17 +132,18 @@ test "heating that produces no rise latches a fault before the block runs away" 
     expect bench.block.temperature() < 270
   }
 
-  expect send(edit bench, "STATUS").ends_with(" power=0.00 fault=no_rise")
+  expect send(edit bench, "STATUS").ends_with(" power=0.00 tuning=never_run fault=no_rise")
 
   // The first reason is kept.
   send_all(edit bench, ["SENSOR open"])
-  expect send(edit bench, "STEP 3600").ends_with(" power=0.00 fault=no_rise")
+  expect send(edit bench, "STEP 3600").ends_with(" power=0.00 tuning=never_run fault=no_rise")
   expect bench.block.temperature() == 20
 }
 
 test "a sensor that sticks above the target is noticed too, and again after a reset" {
   var bench = bench_after(["TARGET 200", "AUTO", "STEP 3600", "SENSOR stuck", "TARGET 100"])
-  expect send(edit bench, "STEP 120").ends_with(" reading=200.00 power=0.00 fault=no_fall")
+  expect send(edit bench, "STEP 120")
+    .ends_with(" reading=200.00 power=0.00 tuning=never_run fault=no_fall")
   expect send(edit bench, "RESET").ends_with(" fault=none")
   expect send(edit bench, "STEP 120").ends_with(" fault=no_fall")
 
@@ -173,6 +174,85 @@ test "no pattern of power takes the block far past a stuck reading" (
   }
 }
 
+// ## Tuning
+
+test "a run proposes gains, which aren't used until they're accepted" {
+  var bench = bench_after(["TARGET 200"])
+  for line in ["PROPOSAL", "ACCEPT"] { expect send(edit bench, line) == "ERR no_proposal" }
+
+  expect send(edit bench, "TUNE").ends_with(" power=100.00 tuning=running fault=none")
+  expect send(edit bench, "STEP 600").ends_with(" power=0.00 tuning=settled fault=none")
+  expect send(edit bench, "GAINS") == "OK kp=0.5000 ki=0.0030 kd=0.0000"
+  expect send(edit bench, "PROPOSAL")
+    == "OK kp=2.4973 ki=0.0273 kd=16.4975 periods=42,42,42,42 heights=23.18,23.18,23.17,23.17"
+  expect send(edit bench, "ACCEPT") == "OK kp=2.4973 ki=0.0273 kd=16.4975"
+}
+
+type UsefulTarget = Target where it >= 30
+
+test "tuned gains take any block from cold to its target, and hold it there" (
+  lag: Lag,
+  delay: Delay,
+  target: UsefulTarget,
+) {
+  var bench = Bench(Block(lag, delay))
+  send_all(edit bench, ["TARGET {target}", "TUNE", "STEP 3600", "ACCEPT", "STEP 3600", "AUTO"])
+  for second in 0..2400 {
+    bench.run(1)
+    error = bench.block.temperature() - target
+    expect error <= 5
+    if second >= 1800 { expect error.abs() <= 0.1 }
+  }
+}
+
+test "a run that doesn't settle leaves the gains and the last proposal as they were" {
+  var bench = bench_after(["TARGET 200", "TUNE", "STEP 600", "GAINS 1 0.01 2"])
+  proposal = send(edit bench, "PROPOSAL")
+  (lines, outcome): (List<Str>, Str) = each(
+    (["SENSOR noisy", "TARGET 50", "TUNE"], "irregular"),
+    (["TARGET 10", "TUNE"], "timed_out"),
+    (["TUNE", "STEP 200", "ABORT"], "aborted"),
+    (["TUNE", "STEP 200", "SENSOR open"], "faulted"),
+    (["TUNE", "STEP 200", "SENSOR stuck"], "faulted"),
+    (["TUNE", "STEP 200", "SENSOR loose"], "faulted"),
+    (["TUNE", "STEP 200", "HEATER dead"], "faulted"),
+  )
+  send_all(edit bench, lines + ["STEP 3600"])
+  expect send(edit bench, "STEP 1").contains(" power=0.00 tuning={outcome} ")
+  expect send(edit bench, "GAINS") == "OK kp=1.0000 ki=0.0100 kd=2.0000"
+  expect send(edit bench, "PROPOSAL") == proposal
+}
+
+// Where the reading crosses the target quickly, noise seldom makes the heater chatter.
+test "a run that settles in spite of noise proposes nearly the same gains" {
+  var bench = bench_after(["TARGET 200", "SENSOR noisy"]), settled = 0
+  for _ in 0..100 {
+    send_all(edit bench, ["TUNE", "STEP 1200"])
+    if bench.controller.outcome is not :settled { continue }
+    settled += 1
+    send_all(edit bench, ["ACCEPT"])
+    gains = bench.controller.gains
+    expect 2 <= gains.kp <= 3 and 0.02 <= gains.ki <= 0.035 and 13 <= gains.kd <= 20
+  }
+
+  expect settled > 0
+}
+
+test "a run can't be disturbed, only aborted" {
+  var bench = bench_after(["TARGET 200"])
+  expect send(edit bench, "ABORT") == "ERR not_tuning"
+  expect send(edit bench, "TUNE").contains(" mode=tune ")
+  line = each("TUNE", "AUTO", "MANUAL", "POWER 5", "TARGET 50", "GAINS 1 1 1", "ACCEPT")
+  expect send(edit bench, line) == "ERR tuning"
+}
+
+test "a run ends in the mode that it began in" {
+  mode = each("manual", "auto")
+  var bench = bench_after(["TARGET 200", "POWER 45", "STEP 3600", mode, "TUNE"])
+  send_all(edit bench, [each("ABORT", "STEP 600")])
+  expect send(edit bench, "STEP 3600").contains(" mode={mode} target=200.00 reading=200.00 ")
+}
+
 // ## Any commands in any order
 
 // Commands seldom come one second apart, so each is followed by a pause.
@@ -194,6 +274,7 @@ test "a healthy block never gets a fault" (lag: Lag, delay: Delay, script: Scrip
 
 test "nor do the hardest swings of power, on the slowest and fastest blocks" {
   var bench = Bench(Block(each(60, 300), each(5, 20)))
+  send_all(edit bench, [each("SENSOR ok", "SENSOR noisy")])
   seconds = each(1, 19, 20, 21, 31, 40, 100, 3600)
   for _ in 0..10 {
     send_all(edit bench, ["POWER 100", "STEP {seconds}", "POWER 0", "STEP {seconds}"])

@@ -1,13 +1,20 @@
 // The controller. It knows the block only by the readings that it's given, one each second.
 import ./pid { Gains, Loop }
+import ./tuner { Proposal, Run }
 import ./units { Power, Reading, Target }
 import ./watchdog { Watchdog }
 
-pub type Mode = manual | automatic(Loop) | faulted(Fault)
+pub type Mode = manual | automatic(Loop) | tuning(Run, Resume) | faulted(Fault)
 pub type Fault = sensor_open | no_rise | no_fall
 
+// Where the controller goes back to when a tuning run ends.
+pub data Resume { is_automatic: Bool, power: Power }
+
+// How the latest tuning run went.
+pub type Outcome = never_run | running | settled | irregular | timed_out | aborted | faulted
+
 // Why a command doesn't apply just now.
-pub type Refusal = not_manual | faulted | no_fault | sensor_open
+pub type Refusal = not_manual | faulted | no_fault | sensor_open | tuning | not_tuning | no_proposal
 
 pub type Controller {
   pub readonly reading: Reading?,
@@ -15,6 +22,8 @@ pub type Controller {
   pub readonly power: Power = 0,
   pub readonly target: Target = 20,
   pub readonly gains: Gains = pid.factory_gains,
+  pub readonly proposal: Proposal? = none,  // from the latest run that settled
+  pub readonly outcome: Outcome = :never_run,
   watchdog: Watchdog = Watchdog(),
 }
   // **Broken sensor.** With no reading there's a fault, and with a fault the heater is off.
@@ -26,16 +35,43 @@ pub type Controller {
     if old @mode is :faulted(fault) { @mode == :faulted(fault) }
   }
 
+  // **Stored gains.** Only a caller changes the gains, and nobody does during a run. The proposal
+  // changes only as a run settles, and a Proposal can only be made from regular swings.
+  claim every pub method except [set_gains, accept_proposal] { @gains == old @gains }
+  claim every pub method {
+    if old @mode is :tuning(_, _) { @gains == old @gains }
+  }
+  claim every pub method {
+    @proposal == old @proposal or (old @outcome is :running and @outcome is :settled)
+  }
+  claim (@mode is :tuning(_, _)) == (@outcome is :running)
+
 pub fn Controller.new(reading: Reading) -> Controller { Controller { reading } }
+
+fn Controller.check_not_tuning(self) {
+  if @mode is :tuning(_, _) { fail Refusal.tuning }
+}
+
+// Checks that a caller may take charge of the heater.
+fn Controller.check_ready(self) {
+  if @mode is :faulted(_) { fail Refusal.faulted }
+  @check_not_tuning()
+}
 
 // ## Settings
 
-pub fn Controller.set_target(edit self, target: Target) { @target = target }
+pub fn Controller.set_target(edit self, target: Target) {
+  @check_not_tuning()
+  @target = target
+}
 
-pub fn Controller.set_gains(edit self, gains: Gains) { @gains = gains }
+pub fn Controller.set_gains(edit self, gains: Gains) {
+  @check_not_tuning()
+  @gains = gains
+}
 
 pub fn Controller.set_power(edit self, power: Power) {
-  @check_not_faulted()
+  @check_ready()
   if @mode is not :manual { fail Refusal.not_manual }
   @power = power
 }
@@ -45,7 +81,7 @@ pub fn Controller.set_power(edit self, power: Power) {
 pub fn Controller.switch_to_manual(edit self) {
   claim @power == old @power
 
-  @check_not_faulted()
+  @check_ready()
   @mode = :manual
 }
 
@@ -53,15 +89,48 @@ pub fn Controller.switch_to_automatic(edit self) {
   claim @power == old @power
   claim if old @mode is :manual { @mode is :automatic(started) and started.max_change <= 0.5 }
 
-  @check_not_faulted()
+  @check_ready()
   if @mode is :manual { @mode = :automatic(Loop(@power)) }
 }
 
-// ## Faults
+// ## Tuning
 
-fn Controller.check_not_faulted(self) {
-  if @mode is :faulted(_) { fail Refusal.faulted }
+pub fn Controller.start_tuning(edit self) {
+  @check_ready()
+  reading = @reading else panic("with no reading there's a fault")
+  resume = match @mode {
+    // The loop's own power may be far from what the block needs once it has reached the target.
+    :automatic(regulator) => Resume { is_automatic: true, power: regulator.resting_power() }
+    else => Resume { is_automatic: false, power: @power }
+  }
+
+  run = Run(@target, reading)
+  @power = run.power()
+  @mode = :tuning(run, resume)
+  @outcome = :running
 }
+
+pub fn Controller.abort_tuning(edit self) {
+  :tuning(_, resume) = @mode else fail Refusal.not_tuning
+  @end_tuning(:aborted, resume)
+}
+
+fn Controller.end_tuning(edit self, outcome: Outcome, resume: Resume) {
+  proved require @mode is :tuning(_, _) and outcome is not :running
+
+  @outcome = outcome
+  @power = resume.power
+  @mode = if resume.is_automatic { :automatic(Loop(resume.power)) } else { :manual }
+}
+
+pub fn Controller.accept_proposal(edit self) {
+  claim if succeeds { @proposal?.gains == @gains } else { @gains == old @gains }
+
+  @check_not_tuning()
+  @gains = @proposal?.gains else fail Refusal.no_proposal
+}
+
+// ## Faults
 
 fn Controller.find_fault(edit self, measured: Reading?) -> Fault? {
   reading = measured else return :sensor_open
@@ -93,6 +162,7 @@ pub fn Controller.sample(edit self, measured: Reading?) {
   }
 
   if @mode is not :faulted(_) and @find_fault(measured) is some(fault) {
+    if @mode is :tuning(_, _) { @outcome = :faulted }
     @power = 0
     @mode = :faulted(fault)
   }
@@ -110,6 +180,18 @@ fn Controller.regulate(edit self, reading: Reading, last_reading: Reading) {
     :automatic(regulator) => {
       input = pid.Input { target: @target, reading, last_reading, power: @power }
       @power = regulator.next_power(@gains, input)
+    }
+    :tuning(run, saved) => {
+      resume = copy saved
+      match run.advance(reading) {
+        :running => @power = run.power()
+        :irregular => @end_tuning(:irregular, resume)
+        :timed_out => @end_tuning(:timed_out, resume)
+        :settled(proposal) => {
+          @proposal = proposal
+          @end_tuning(:settled, resume)
+        }
+      }
     }
   }
 }

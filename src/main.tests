@@ -1,6 +1,6 @@
 // These tests run the real main on a simulated network and clock.
 import tasks
-import server/scenarios { checkpoint, move_clock, send_sigterm, wait, write_bytes }
+import server/scenarios { checkpoint, close, move_clock, send_sigterm, wait, write_bytes }
 
 fn with_server(flags: List<Text>, scenario: fn()) {
   scenarios.run(main, settings: flags + ["--listen", "127.0.0.1:8090"], scenario)
@@ -43,6 +43,23 @@ test "clients that step at once each get their own stretch of time" with scenari
   with_server(["--speed", "0"], () => {
     replies = simulate(only: [], () => tasks.map_index(3, i => send("client-{i}", "STEP 10\n")))
     expect replies.map(reply => time_in(reply)).sorted() == [10, 20, 30]
+  })
+}
+
+test "of clients that start a tuning run at once, only one does" with scenarios {
+  with_server([], () => {
+    replies = simulate(only: [], () => tasks.map_index(3, i => send("client-{i}", "TUNE\n")))
+    expect replies.count(reply => reply.contains(" tuning=running ")) == 1
+    expect replies.count(reply => reply == "ERR tuning\n") == 2
+  })
+}
+
+test "a tuning run goes on after its caller has left" with scenarios {
+  with_server(["--speed", "100"], () => {
+    expect send("a", "TARGET 200\nTUNE\n").contains(" tuning=running ")
+    close("a")
+    wait(6s)
+    expect send("b", "STATUS\n").contains(" tuning=settled ")
   })
 }
 

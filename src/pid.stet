@@ -34,6 +34,9 @@ pub type Loop {
 // Starts as if the loop itself had arrived at this power, so it carries on from there.
 pub fn Loop.new(power: Power) -> Loop { Loop { accumulated: power.units * term_per_unit } }
 
+// The power that the loop would ask for if there were no error.
+pub fn Loop.resting_power(self) -> Power { Percent.units(@accumulated / term_per_unit) }
+
 // What the loop is told each second.
 pub data Input { target: Target, reading: Reading, last_reading: Reading, power: Power }
 

@@ -12,6 +12,10 @@ pub type Command =
   | set_power(Power)
   | show_gains
   | set_gains(Gains)
+  | tune
+  | abort
+  | show_proposal
+  | accept
   | reset
   | set_sensor(sensor.Condition)
   | set_heater(Heater)
@@ -33,6 +37,10 @@ pub fn parse(line: [u8]) -> Command {
     "manual" => alone(arguments, :manual)
     "power" => parse_power(arguments)
     "gains" => parse_gains(arguments)
+    "tune" => alone(arguments, :tune)
+    "abort" => alone(arguments, :abort)
+    "proposal" => alone(arguments, :show_proposal)
+    "accept" => alone(arguments, :accept)
     "reset" => alone(arguments, :reset)
     "sensor" => parse_sensor(arguments)
     "heater" => parse_heater(arguments)

@@ -1,23 +1,30 @@
 // The simulated sensor, and the ways in which a caller can break it.
+import random
 import ./block
 import ./units { Degrees, Reading }
 
 const loose_lag = 30  // seconds
+const max_noise: Degrees = 4
 
 pub type Condition =
   | ok
+  | noisy  // Each reading is off by a random amount.
   | open   // A wire has broken, so there's no reading.
   | stuck  // It repeats its last reading.
   | loose  // It has fallen out of the block, and cools to the air around it.
 
-pub type Sensor { pub condition: Condition = :ok, last: Reading = block.ambient }
+pub type Sensor { pub condition: Condition = :ok, last: Reading = block.ambient, noise: random.Rng }
 
-pub fn Sensor.new() -> Sensor { Sensor {} }
+// The seed is fixed, so the same commands always give the same readings.
+pub fn Sensor.new() -> Sensor { Sensor { noise: random.new(1) } }
 
 // Measures the block, once each second.
 pub fn Sensor.measure(edit self, truth: Reading) -> Reading? {
+  require 20 <= truth <= 420
+
   @last = match @condition {
     :ok => truth
+    :noisy => truth + Degrees.units(@noise.between(-max_noise.units, max_noise.units))
     :open => return none
     :stuck => @last
     :loose => @last - Degrees.units((@last - block.ambient).units.ceil_div(loose_lag))
