@@ -1,14 +1,21 @@
 // The controller wired to the block. This is the state that all connections share.
-import shared_state { SharedState }
+import shared_state { Queue, SharedState, Visitor }
 import ./block { Block }
 import ./controller { Controller }
 import ./sensor { Sensor }
+import ./units { Degrees, Power, Reading, Target }
 
 pub shared port Shared = SharedState<Bench>
 
 // The most time that one change may simulate, since other callers wait for it.
 pub const max_step = 3_600
 pub type Step = Int where 1 <= it <= max_step
+
+const max_trend = 3_600
+pub type TrendSize = Int where 1 <= it <= max_trend
+
+// One second, as it ended. `block` is the true temperature, which the controller never sees.
+pub data Sample { time: Int, target: Target, reading: Reading?, power: Power, block: Degrees }
 
 pub type Heater = ok | dead
 
@@ -17,7 +24,14 @@ pub type Bench {
   pub sensor: Sensor = Sensor(),
   pub heater: Heater = :ok,
   pub readonly block: Block,
-  pub readonly time: Int = 0,  // simulated seconds since the start
+  pub readonly time: Int = 0,      // simulated seconds since the start
+  trend: Queue<Sample> = Queue(),  // oldest first
+}
+
+fn Bench.visit_tables(edit self, edit visitor: Visitor) { @trend.visit(edit visitor) }
+
+pub fn share(take bench: Bench) -> SharedState<Bench> {
+  shared_state.new(bench, Bench.visit_tables)
 }
 
 pub fn Bench.new(take block: Block = Block()) -> Bench {
@@ -37,4 +51,26 @@ fn Bench.tick(edit self) {
   @time += 1
   @block.heat(if @heater is :dead { 0 } else { @controller.power })
   @controller.sample(@sensor.measure(@block.temperature()))
+  @record()
+}
+
+fn Bench.record(edit self) {
+  if @trend.size() == max_trend { _ = @trend.pop_front() }
+  @trend.push_back(Sample {
+    time: @time,
+    target: @controller.target,
+    reading: @controller.reading,
+    power: @controller.power,
+    block: @block.temperature(),
+  })
+}
+
+// Returns the last `size` seconds, oldest first, or as many as there have been.
+pub fn Bench.recent_samples(self, size: TrendSize) -> List<Sample> {
+  var samples = List<Sample>()
+  for index in max(@trend.size() - size, 0)..@trend.size() {
+    samples.push(@trend.get(index) else panic("the index is within the queue"))
+  }
+
+  samples
 }

@@ -1,5 +1,5 @@
 // Carries out a command on the bench, and words the reply.
-import ./bench { Bench }
+import ./bench { Bench, Sample }
 import ./controller { Mode, Refusal }
 import ./pid { Gains }
 import ./protocol { Command }
@@ -8,7 +8,7 @@ import ./units { Reading }
 
 pub fn run(edit bench: Bench, command: Command) -> Text {
   match command {
-    :status | :show_gains | :show_proposal => {}
+    :status | :trend(_) | :show_gains | :show_proposal => {}
     :set_target(target) => bench.controller.set_target(target)
     :automatic => bench.controller.switch_to_automatic()
     :manual => bench.controller.switch_to_manual()
@@ -27,6 +27,7 @@ pub fn run(edit bench: Bench, command: Command) -> Text {
     :show_gains | :set_gains(_) | :accept => "OK {describe_gains(bench.controller.gains)}"
     :show_proposal =>
       "OK {describe_proposal(bench.controller.proposal else fail Refusal.no_proposal)}"
+    :trend(size) => "OK {describe_trend(bench.recent_samples(size))}"
     else => "OK {status(bench)}"
   }
 }
@@ -54,4 +55,17 @@ fn describe_proposal(proposal: Proposal) -> Text {
   periods = proposal.swings.map(swing => "{swing.period()}").join(",")
   heights = proposal.swings.map(swing => "{swing.height()}").join(",")
   "{describe_gains(proposal.gains)} periods={periods} heights={heights}"
+}
+
+// A count, and then a line for each sample.
+fn describe_trend(samples: [Sample]) -> Text {
+  var text = "{samples.size}"
+  for sample in samples {
+    text.add(
+      "\ntime={sample.time} target={sample.target} reading={describe_reading(sample.reading)}"
+    )
+    text.add(" power={sample.power} block={sample.block}")
+  }
+
+  text
 }

@@ -50,6 +50,8 @@ test "a bad argument is refused" {
     "GAINS 1 2 100001",
     "SENSOR melted",
     "HEATER",
+    "TREND 0",
+    "TREND 3601",
     "STEP 0",
     "STEP 3601",
     "STEP 1.5",
@@ -251,6 +253,25 @@ test "a run ends in the mode that it began in" {
   var bench = bench_after(["TARGET 200", "POWER 45", "STEP 3600", mode, "TUNE"])
   send_all(edit bench, [each("ABORT", "STEP 600")])
   expect send(edit bench, "STEP 3600").contains(" mode={mode} target=200.00 reading=200.00 ")
+}
+
+// ## The trend
+
+test "the trend shows the true temperature beside what the sensor says" {
+  var bench = bench_after(["POWER 90", "SENSOR stuck"])
+  expect send(edit bench, "TREND 5") == "OK 0"
+  send_all(edit bench, ["STEP 11", "SENSOR open", "STEP 1"])
+  expect send(edit bench, "TREND 3").lines() == [
+    "OK 3",
+    "time=10 target=20.00 reading=20.00 power=90.00 block=20.00",
+    "time=11 target=20.00 reading=20.00 power=90.00 block=22.00",
+    "time=12 target=20.00 reading=none power=0.00 block=23.99",
+  ]
+}
+
+test "the trend keeps the last hour" {
+  var bench = bench_after(["STEP 3600", "STEP 5"])
+  expect bench.recent_samples(3600).map(sample => sample.time) == List.filled_by(3600, i => i + 6)
 }
 
 // ## Any commands in any order

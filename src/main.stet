@@ -2,7 +2,6 @@
 // the commands.
 import cli
 import net
-import shared_state
 import tasks
 import server/listener
 import ./bench { Bench, Shared }
@@ -20,7 +19,7 @@ data Options is cli.Cli {
 // The exit code is 2 for a bad option, and 1 for any other failure.
 fn main() {
   Options { listen: address, speed, lag, delay } = cli.read<Options>("controller")
-  with Shared = shared_state.new(Bench(Block(lag, delay))) {
+  with Shared = bench.share(Bench(Block(lag, delay))) {
     has_listened = listener.serve(
       address.host,
       address.port,

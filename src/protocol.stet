@@ -1,11 +1,12 @@
 // Reads a line as a command. README.md describes each of them.
-import ./bench { Heater, Step }
+import ./bench { Heater, Step, TrendSize }
 import ./pid { Gain, Gains, GainValue }
 import ./sensor
 import ./units { Degrees, Percent, Power, Target }
 
 pub type Command =
   | status
+  | trend(TrendSize)
   | set_target(Target)
   | automatic
   | manual
@@ -32,6 +33,7 @@ pub fn parse(line: [u8]) -> Command {
   arguments = words[1..]
   command: Command? = match verb {
     "status" => alone(arguments, :status)
+    "trend" => parse_trend(arguments)
     "target" => parse_target(arguments)
     "auto" => alone(arguments, :automatic)
     "manual" => alone(arguments, :manual)
@@ -53,6 +55,11 @@ pub fn parse(line: [u8]) -> Command {
 
 fn alone(arguments: [Str], command: Command) -> Command? {
   if arguments.is_empty() { command } else { none }
+}
+
+fn parse_trend(arguments: [Str]) -> Command? {
+  [seconds] = arguments else return none
+  :trend(try TrendSize.of(try seconds.parse_digits(10)))
 }
 
 fn parse_target(arguments: [Str]) -> Command? {
