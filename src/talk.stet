@@ -13,6 +13,8 @@ pub const options: listener.Options = listener.Options {
   idle_timeout: 1h,  // A person may wait out a whole tuning run between two commands.
   request_read_timeout: 30s,
   shutdown_timeout: 4s,
+  files_per_connection: 0,
+  memory_per_connection: 512 << 10,  // The longest trend is about 250 KB, and may go unread.
 }
 
 pub fn handle_connection(edit connection: listener.Connection) {

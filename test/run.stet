@@ -1,31 +1,88 @@
-// Checks the built server over real sockets. PROGRAM is its path, and PORT is a free port.
+// Checks the built server over real sockets, with the largest requests and the fastest clock.
+// PROGRAM is its path, and PORT is a free port.
 import exec
 import net
 import settings
+import tasks
 import unix
 
+const client_count = 100
+
 fn main() {
+  with_server(speed: 0, port => check_largest_requests(port))
+  with_server(speed: 1000, port => check_tuning_in_real_time(port))
+}
+
+fn with_server<E>(speed: Int, check: fn(net.Port) fails E) {
   program = Env.get("PROGRAM") else panic("PROGRAM isn't set")
   port = settings.port("PORT") else panic("PORT isn't set")
-  command = exec.any_program(program, ["--listen", "127.0.0.1:{port}", "--speed", "0"])
+  command = exec.any_program(program, ["--listen", "127.0.0.1:{port}", "--speed", "{speed}"])
   :started(server) = exec.start(command, exec.Start { output: :pipe, error: :inherit })
     else panic("the server didn't start")
   if Exec.stream(server, :output)?.next() is none { panic("the server didn't start") }
 
-  var clients = List<net.Conn>(), times = List<Int>()
-  for _ in 0..100 { clients.push(net.connect("127.0.0.1", port)) }
-  for client in clients { client.add("STEP 3600\n".bytes) }
-  for client in clients {
-    reply = (client.next() else []).utf8_lossy()
-    time = reply.strip_prefix("OK time=") else panic("no status")
-    times.push(time.cut(' ').0.to_int() else panic("no time"))
-  }
-
-  if times.sorted() != List.filled_by(100, i => (i + 1) * 3600) { panic("wrong times") }
+  check(port)
 
   // On Windows, :term is a kill.
   stopped = exec.stop(server, :term, 10s)
   if stopped is not :exited(0) and Process.system() is not :windows {
     panic("the server didn't stop cleanly")
   }
+}
+
+fn read_lines(client: net.Conn, count: Int) -> Text {
+  var text = ""
+  while text.count("\n") < count {
+    text.add((client.next() else panic("the reply was cut short")).utf8_lossy())
+  }
+
+  text
+}
+
+fn ask(client: net.Conn, line: Str) -> Text {
+  client.add("{line}\n".bytes)
+  read_lines(client, 1)
+}
+
+fn check_largest_requests(port: net.Port) {
+  var clients = List<net.Conn>(), times = List<Int>()
+  for _ in 0..client_count { clients.push(net.connect("127.0.0.1", port)) }
+  for client in clients { client.add("STEP 3600\n".bytes) }
+  for client in clients {
+    reply = read_lines(client, 1)
+    time = reply.strip_prefix("OK time=") else panic("no status")
+    times.push(time.cut(' ').0.to_int() else panic("no time"))
+  }
+
+  if times.sorted() != List.filled_by(client_count, i => (i + 1) * 3600) { panic("wrong times") }
+
+  last_sample = "time={client_count * 3600} target=20.00 reading=20.00 power=0.00 block=20.00\n"
+  for client in clients { client.add("TREND 3600\n".bytes) }
+  for client in clients {
+    trend = read_lines(client, 3601)
+    if not trend.starts_with("OK 3600\n") or not trend.ends_with(last_sample) {
+      panic("wrong trend")
+    }
+  }
+}
+
+fn check_tuning_in_real_time(port: net.Port) {
+  client = net.connect("127.0.0.1", port)
+  for line in ["TARGET 200", "TUNE"] { _ = ask(client, line) }
+
+  wait_for_status(client, " tuning=settled ")
+  for line in ["ACCEPT", "AUTO"] { _ = ask(client, line) }
+
+  wait_for_status(client, " mode=auto target=200.00 reading=200.00 ")
+  _ = ask(client, "SENSOR loose")
+  wait_for_status(client, " power=0.00 tuning=settled fault=no_rise")
+}
+
+fn wait_for_status(client: net.Conn, wanted: Str) {
+  for _ in 0..300 {
+    if ask(client, "STATUS").contains(wanted) { return }
+    _ = tasks.sleep(100ms)
+  }
+
+  panic("the status never came")
 }
