@@ -154,6 +154,12 @@ test "a sensor that sticks above the target is noticed too, and again after a re
   expect send(edit bench, "STEP 3600").ends_with(" fault=none")
 }
 
+test "noise doesn't hide a dead heater" (lag: Lag, delay: Delay) {
+  var bench = Bench(Block(lag, delay))
+  send_all(edit bench, ["SENSOR noisy", "HEATER dead", "POWER 100"])
+  expect send(edit bench, "STEP 120").ends_with(" fault=no_rise")
+}
+
 type Seconds = Int where 1 <= it <= 120
 
 // Heat that the watchdog lets through is at most 3,100 percent-seconds, at four degrees each over
@@ -310,5 +316,20 @@ test "a refused command changes nothing" (script: Script) {
     before = copy bench
     _ = run(edit bench, command) catch _ { expect bench.controller == before.controller }
     bench.run(pause)
+  }
+}
+
+test "after any commands, a switch of mode doesn't make the power jump" (script: Script) {
+  var bench = Bench()
+  for (command, pause) in script {
+    _ = run(edit bench, command) catch _ {}
+    bench.run(pause)
+
+    var trial = copy bench
+    if send(edit trial, "MANUAL").starts_with("ERR") { continue }
+    expect send(edit trial, "AUTO").contains(" power={bench.controller.power} ")
+    trial.run(1)
+    if trial.controller.mode is :faulted(_) { continue }
+    expect (trial.controller.power - bench.controller.power).abs() <= 0.5
   }
 }

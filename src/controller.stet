@@ -35,6 +35,18 @@ pub type Controller {
     if old @mode is :faulted(fault) { @mode == :faulted(fault) }
   }
 
+  // **No jump.** No command moves a running loop's power, or lets the loop move it any faster.
+  claim every pub method except [sample] {
+    if old @mode is :automatic(before) and @mode is :automatic(after) {
+      after == before and @power == old @power
+    }
+  }
+
+  // **Refusals.** A refused command changes nothing.
+  claim every pub method {
+    if fails { identical(self, old self) }
+  }
+
   // **Stored gains.** Only a caller changes the gains, and nobody does during a run. The proposal
   // changes only as a run settles, and a Proposal can only be made from regular swings.
   claim every pub method except [set_gains, accept_proposal] { @gains == old @gains }
@@ -79,14 +91,19 @@ pub fn Controller.set_power(edit self, power: Power) {
 // ## Manual and automatic
 
 pub fn Controller.switch_to_manual(edit self) {
+  // **No jump.** The power stays where it is, and `sample` leaves it there.
   claim @power == old @power
+  claim succeeds == (old @mode is :manual | :automatic(_))
+  claim if succeeds { @mode is :manual }
 
   @check_ready()
   @mode = :manual
 }
 
 pub fn Controller.switch_to_automatic(edit self) {
+  // **No jump.** The power stays where it is, and `sample` then keeps within `max_change`.
   claim @power == old @power
+  claim succeeds == (old @mode is :manual | :automatic(_))
   claim if old @mode is :manual { @mode is :automatic(started) and started.max_change <= 0.5 }
 
   @check_ready()
@@ -159,6 +176,11 @@ pub fn Controller.sample(edit self, measured: Reading?) {
   claim if old @mode is :manual { @mode is :faulted(_) or @power == old @power }
   claim if old @mode is :automatic(before) {
     @mode is :faulted(_) or (@power - old @power).abs() <= before.max_change
+  }
+
+  // A run is called settled only if its own latest swings were regular.
+  claim if old @mode is :tuning(run, _) and @outcome is :settled {
+    @proposal is some(proposal) and proposal.swings[..3] == run.swings.last_items(3)
   }
 
   if @mode is not :faulted(_) and @find_fault(measured) is some(fault) {

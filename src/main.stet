@@ -1,5 +1,7 @@
 // A temperature controller and the heater block that it regulates, served over TCP. README.md lists
 // the commands.
+must only panic explicitly
+
 import cli
 import net
 import tasks

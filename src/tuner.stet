@@ -84,6 +84,7 @@ pub type Run {
   pub readonly swings: List<Swing> = [],
   current: Swing? = none,  // There's none until the heater first turns off.
 }
+  claim if @current is some(swing) { swing.off + swing.on <= @seconds }
 
 pub type Progress = running | settled(Proposal) | irregular | timed_out
 
@@ -120,6 +121,8 @@ pub fn Run.advance(edit self, reading: Reading) -> Progress {
 }
 
 fn Swing.extend(edit self, reading: Reading, is_heating: Bool) {
+  require @period() < max_seconds
+
   if is_heating { @on += 1 } else { @off += 1 }
   @high = max(@high, reading)
   @low = min(@low, reading)

@@ -22,22 +22,27 @@ pub fn Watchdog.new() -> Watchdog { Watchdog {} }
 // Takes the power of the last second, and the reading at its end.
 pub fn Watchdog.observe(edit self, power: Power, reading: Reading) -> Alarm? {
   holding_power = Percent.units((reading - block.ambient).units / block.degrees_per_percent)
-  @heating.add(power - holding_power, reading)
-  @cooling.add(holding_power - power, -reading)
-  if @heating.is_overdue() { :no_rise } else if @cooling.is_overdue() { :no_fall } else { none }
+  has_not_risen = @heating.add(power - holding_power, reading)
+  has_not_fallen = @cooling.add(holding_power - power, -reading)
+  if has_not_risen { :no_rise } else if has_not_fallen { :no_fall } else { none }
 }
 
 // How much the heater has pushed one way since the reading last moved that way. For cooling, both
 // are negated.
-type Tally { unanswered: Percent = 0, start: Degrees = 0 }
+type Tally { unanswered: Percent = 0, start: Position = 0 } where 0 <= unanswered <= max_unanswered
 
-fn Tally.add(edit self, push: Percent, position: Degrees) {
+type Push = Percent where -120 <= it <= 120
+type Position = Degrees where -500 <= it <= 500
+
+// Returns true if this push is more than may go unanswered.
+fn Tally.add(edit self, push: Push, position: Position) -> Bool {
   if @unanswered == 0 or position >= @start + answer {
     @unanswered = 0
     @start = position
   }
 
-  @unanswered = max(@unanswered + push - allowance, 0)
+  total = max(@unanswered + push - allowance, 0)
+  if total > max_unanswered { return true }
+  @unanswered = total
+  false
 }
-
-fn Tally.is_overdue(self) -> Bool { @unanswered > max_unanswered }
