@@ -18,3 +18,23 @@
 4. When heating produces no rise, I get a fault before the block runs away.
 5. A healthy block never gets a fault, however I drive it.
 6. A command that's refused changes nothing.
+
+## Other rules
+- The controller starts in manual at 0%, with a target of 20 and gains of 0.5, 0.003 and 0.
+- After a switch to automatic, the power may move 0.5 points in the first second, 1 in the next, 1.5
+  in the third, and so on. Repeating `AUTO` or `MANUAL` does nothing. Once the loop has eased in, a
+  new target or new gains may move the power at once.
+- During a tuning run, `TUNE`, `AUTO`, `MANUAL`, `POWER`, `TARGET`, `ACCEPT` and setting the gains are
+  refused. The run goes on if its caller leaves.
+- A run that ends without a fault goes back to the mode that it began in. Manual gets its earlier
+  power back, and automatic eases in from the power that the loop had accumulated.
+- A proposal stays until another run settles, so `ACCEPT` after a failed run takes the earlier one.
+- A heater that's on or off for less than five seconds is chattering, and that swing isn't regular.
+- During a fault, `TUNE`, `AUTO`, `MANUAL` and `POWER` are refused, but the target and the gains can be
+  changed. A fault keeps its first reason.
+- Power that's already on its way still reaches the block after a fault, for the length of the delay.
+- `no_rise` and `no_fall` count the power that's more than 5 points from what holds the reading. They
+  latch once that passes 3,000 percent-seconds without the reading moving 2 degrees the right way.
+- `SENSOR` takes effect at the next second's reading, so after `SENSOR ok` a second has to pass before
+  an open sensor's fault can be reset.
+- Noise is the same in every run of the server, so at `--speed 0` the same commands give the same replies.

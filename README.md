@@ -1,3 +1,99 @@
 # Self Tuning Temperature Controller
 
-A TCP server that plays a panel temperature controller and the heater block that it regulates.
+A TCP server that plays a panel temperature controller and the heater block that it regulates. You
+can set targets, take manual control, have it tune itself, and break its sensor to see what it does.
+
+    stet build
+    tmp/main --listen 127.0.0.1:9000 --speed 0
+
+| Flag | Meaning |
+|-|-|
+| `--listen HOST:PORT` | Where to listen. There's no sign-in, and all callers share one controller. |
+| `--speed N` | Simulated seconds for each real one, up to 1000 (default 1). At 0, only `STEP` moves time. |
+| `--lag N` | The block's time constant, from 60 to 300 seconds (default 180). |
+| `--delay N` | How long power takes to reach the block, from 5 to 20 seconds (default 10). |
+
+The block starts at the room's 20 °C, and each percent of power holds it 4 degrees higher. The
+controller reads the sensor and sets the power once each simulated second. Nothing is saved to disk.
+
+## A session
+Connect with `nc 127.0.0.1 9000`, or any client that sends lines, and type what follows each `>`.
+This tunes the loop, and then lets the sensor fall out of the block.
+
+    > TARGET 200
+    OK time=0 mode=manual target=200.00 reading=20.00 power=0.00 tuning=never_run fault=none
+    > TUNE
+    OK time=0 mode=tune target=200.00 reading=20.00 power=100.00 tuning=running fault=none
+    > STEP 320
+    OK time=320 mode=manual target=200.00 reading=188.52 power=0.00 tuning=settled fault=none
+    > PROPOSAL
+    OK kp=2.4973 ki=0.0273 kd=16.4975 periods=42,42,42,42 heights=23.18,23.18,23.17,23.17
+    > ACCEPT
+    OK kp=2.4973 ki=0.0273 kd=16.4975
+    > AUTO
+    OK time=320 mode=auto target=200.00 reading=188.52 power=0.00 tuning=settled fault=none
+    > STEP 900
+    OK time=1220 mode=auto target=200.00 reading=200.00 power=45.00 tuning=settled fault=none
+    > SENSOR loose
+    OK time=1220 mode=auto target=200.00 reading=200.00 power=45.00 tuning=settled fault=none
+    > STEP 60
+    OK time=1280 mode=fault target=200.00 reading=43.42 power=0.00 tuning=settled fault=no_rise
+    > TREND 2
+    OK 2
+    time=1279 target=200.00 reading=44.23 power=0.00 block=238.21
+    time=1280 target=200.00 reading=43.42 power=0.00 block=237.00
+    > AUTO
+    ERR faulted
+
+## Commands
+A command is one line, in either case. The reply is `OK` and the status, unless the table says
+otherwise. Degrees and percents may have two decimal places, and gains four.
+
+| Command | What it does |
+|-|-|
+| `STATUS` | Changes nothing. `mode` is `manual`, `auto`, `tune` or `fault`. |
+| `TARGET degrees` | Sets the target, from 0 to 400. |
+| `MANUAL` | Holds the power where it is. |
+| `POWER percent` | Sets the power in manual, from 0 to 100. |
+| `AUTO` | Hands the power to the PID loop, which starts from where it is and eases in. |
+| `GAINS [kp ki kd]` | Replies with the gains, after setting them if they're given. They run from 0 to 100000, in %/°C, %/°C/s and %·s/°C. |
+| `TUNE` | Starts swinging the block around the target, with the heater full on or off. |
+| `ABORT` | Ends the run early. |
+| `PROPOSAL` | Replies with the gains from the latest run that settled, and the swings behind them. |
+| `ACCEPT` | Puts those gains to use, and replies with them. |
+| `RESET` | Clears a fault, and leaves the controller in manual at 0%. |
+| `SENSOR condition` | Makes the sensor `ok`, `noisy` (±4 degrees), `open` (no reading), `stuck` or `loose` (it cools to the room). |
+| `HEATER condition` | Makes the heater `ok` or `dead`. |
+| `STEP seconds` | Runs up to 3600 simulated seconds at once. |
+| `TREND seconds` | Replies `OK n`, and then a line for each of the last n seconds, up to 3600. `block` is the true temperature. |
+
+A refusal is `ERR` and one of `bad_argument`, `not_manual`, `tuning`, `not_tuning`, `no_proposal`,
+`faulted`, `no_fault` or `sensor_open`. The connection is closed after `ERR unknown` (not a command),
+`ERR too_long` (over 256 bytes) and `ERR full` (too many callers), and after an hour of silence.
+
+**Tuning.** A run has `settled` once four swings in a row agree within 20% in period and height. It
+then proposes gains by the Tyreus-Luyben rule. Otherwise `tuning` ends as `irregular` (20 swings),
+`timed_out` (an hour), `aborted` or `faulted`. For an irregular run, try `SENSOR noisy` at `TARGET 50`.
+
+**Faults.** `sensor_open` means that there's no reading. `no_rise` means that the heater was given
+well over the power that holds the reading, and it didn't rise: that takes 32 seconds at full power
+from cold, and longer at less. `no_fall` is the reverse. A sensor that sticks while the power suits
+its reading looks like a steady block, so it's noticed only once the power moves.
+
+## What's proved
+- Switching between manual and automatic leaves the power exactly as it was. In the next second it
+  moves by at most half a point, whatever the gains and the target, unless a fault turns it off.
+- A tuning run never changes the gains in use. It changes the proposal only as it settles, and a
+  proposal always carries four regular swings. Measuring the swings, and the gains that are worked
+  out from them, are only tested.
+- A missing reading is a fault at once. During any fault the block is given no power. Only a reset
+  ends a fault, it needs a reading, and it doesn't restart the heater.
+- A command that the controller refuses leaves it unchanged.
+- The server's own arithmetic and indexes stay in range, apart from counts of seconds that would take
+  millions of years to overflow. That proposed gains fit their range is checked on every run.
+
+## What's only tested
+- That a stuck or loose sensor or a dead heater is noticed, and that a healthy block never faults.
+- That the PID loop reaches its target, and that tuned gains overshoot by at most 5 degrees from cold.
+- The block's physics, the clock, the protocol, that each command calls the right part of the
+  controller, and callers who act at the same time.
