@@ -81,16 +81,17 @@ from cold, and longer at less. `no_fall` is the reverse. A sensor that sticks wh
 its reading looks like a steady block, so it's noticed only once the power moves.
 
 ## What's proved
-- Switching between manual and automatic leaves the power exactly as it was. In the next second it
-  moves by at most half a point, whatever the gains and the target, unless a fault turns it off.
+- Switching between manual and automatic leaves the power exactly as it was. In the next second the
+  controller moves it by at most half a point, whatever the gains and the target, unless a fault
+  turns it off.
 - A tuning run never changes the gains in use. It changes the proposal only as it settles, and a
   proposal always carries four regular swings. Measuring the swings, and the gains that are worked
   out from them, are only tested.
 - A missing reading is a fault at once. During any fault the block is given no power. Only a reset
   ends a fault, it needs a reading, and it doesn't restart the heater.
 - A command that the controller refuses leaves it unchanged.
-- The server's own arithmetic and indexes stay in range, apart from counts of seconds that would take
-  millions of years to overflow. That proposed gains fit their range is checked on every run.
+- The server's own arithmetic and indexes stay in range, apart from the 64-bit count of seconds. That
+  proposed gains fit their range is checked on every run.
 
 ## What's only tested
 - That a stuck or loose sensor or a dead heater is noticed, and that a healthy block never faults.
