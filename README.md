@@ -87,8 +87,8 @@ its reading looks like a steady block, so it's noticed only once the power moves
 - A tuning run never changes the gains in use. It changes the proposal only as it settles, and a
   proposal always carries four regular swings. Measuring the swings, and the gains that are worked
   out from them, are only tested.
-- A missing reading is a fault at once. During any fault the block is given no power. Only a reset
-  ends a fault, it needs a reading, and it doesn't restart the heater.
+- A missing reading is a fault at once. During any fault the block is given no power. No command
+  but `RESET` ends a fault, and nor does time. A reset needs a reading, and doesn't restart the heater.
 - A command that the controller refuses leaves it unchanged.
 - The server's own arithmetic and indexes stay in range, apart from the 64-bit count of seconds. That
   proposed gains fit their range is checked on every run.

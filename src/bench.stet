@@ -39,6 +39,10 @@ pub fn Bench.new(take block: Block = Block()) -> Bench {
 }
 
 pub fn Bench.run(edit self, seconds: Step) {
+  // **The latch.** Time doesn't end a fault, and an open wire always starts one.
+  claim if old @controller.mode is :faulted(fault) { @controller.mode == :faulted(fault) }
+  claim if old @sensor.condition is :open { @controller.mode is :faulted(_) }
+
   for _ in 0..seconds { @tick() }
 }
 

@@ -7,6 +7,11 @@ import ./tuner { Proposal }
 import ./units { Reading }
 
 pub fn run(edit bench: Bench, command: Command) -> Text {
+  // **The latch.** RESET is the only command that ends a fault, or changes its reason.
+  claim if command is not :reset and old bench.controller.mode is :faulted(fault) {
+    bench.controller.mode == :faulted(fault)
+  }
+
   match command {
     :status | :trend(_) | :show_gains | :show_proposal => {}
     :set_target(target) => bench.controller.set_target(target)

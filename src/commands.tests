@@ -126,6 +126,28 @@ test "a broken wire turns the heater off until it's mended and the fault is rese
   expect (bench.block.temperature() - 200).abs() <= 0.1
 }
 
+// Every command but RESET.
+const other_commands: List<Text> = [
+  "STATUS", "TARGET 300", "MANUAL", "POWER 100", "AUTO", "GAINS", "GAINS 1 1 1", "TUNE", "ABORT",
+  "PROPOSAL", "ACCEPT", "SENSOR ok", "SENSOR noisy", "SENSOR open", "SENSOR stuck", "SENSOR loose",
+  "HEATER ok", "HEATER dead", "STEP 1", "TREND 1",
+]
+
+test "only RESET ends a fault, even once its cause is mended" {
+  (cause, fault): (List<Str>, Str) = each(
+    (["SENSOR open"], "sensor_open"),
+    (["HEATER dead", "POWER 100"], "no_rise"),
+    (["POWER 45", "STEP 600", "SENSOR stuck", "POWER 0"], "no_fall"),
+  )
+  var bench = bench_after(["TARGET 200", "TUNE", "STEP 600"] + cause + ["STEP 120"])
+  for line in ["SENSOR ok", "HEATER ok"] + other_commands + ["SENSOR ok"] {
+    _ = send(edit bench, line)
+    expect send(edit bench, "STEP 1").ends_with(" power=0.00 tuning=settled fault={fault}")
+  }
+
+  expect send(edit bench, "RESET").ends_with(" power=0.00 tuning=settled fault=none")
+}
+
 test "heating that produces no rise latches a fault before the block runs away" {
   var bench = bench_after(["GAINS 3 0.03 20", "TARGET 200", "AUTO", "STEP 3600"])
   send_all(edit bench, [each("SENSOR stuck", "SENSOR loose", "HEATER dead"), "TARGET 220"])

@@ -10,6 +10,12 @@ import ./bench { Bench, Shared }
 import ./block { Block, Delay, Lag }
 import ./clock
 import ./talk
+import ./controller
+import ./commands
+
+// **The latch.** A fault is only ever reset by a command, and a command only comes from a caller.
+claim never uses controller.Controller.reset except [commands.run]
+claim never uses commands.run except [talk.respond]
 
 data Options is cli.Cli {
   listen: net.Address,  // where clients connect

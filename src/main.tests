@@ -54,6 +54,23 @@ test "of clients that start a tuning run at once, only one does" with scenarios 
   })
 }
 
+test "a fault outlasts its caller and the clock, and only one of several resets clears it"
+    with scenarios {
+  with_server(["--speed", "100"], () => {
+    expect send("a", "HEATER dead\nPOWER 100\n").contains(" power=100.00 ")
+    wait(1s)
+    expect send("a", "HEATER ok\n").ends_with(" fault=no_rise\n")
+    close("a")
+    wait(10s)
+    expect send("b", "RESET now\n") == "ERR bad_argument\n"
+    expect send("b", "STATUS\n").ends_with(" power=0.00 tuning=never_run fault=no_rise\n")
+
+    replies = simulate(only: [], () => tasks.map_index(3, i => send("client-{i}", "RESET\n")))
+    expect replies.count(reply => reply.ends_with(" power=0.00 tuning=never_run fault=none\n")) == 1
+    expect replies.count(reply => reply == "ERR no_fault\n") == 2
+  })
+}
+
 test "a tuning run goes on after its caller has left" with scenarios {
   with_server(["--speed", "100"], () => {
     expect send("a", "TARGET 200\nTUNE\n").contains(" tuning=running ")

@@ -27,6 +27,11 @@ pub type ParseError =
   | bad_argument  // An argument is missing, extra, misspelled or out of range.
 
 pub fn parse(line: [u8]) -> Command {
+  // **The latch.** No other word is read as a reset.
+  claim if succeeds and result is :reset {
+    line.utf8() is some(typed) and typed.lower_ascii().word_list() == ["reset"]
+  }
+
   text = (line.utf8() else fail ParseError.unknown).lower_ascii()
   words = text.words().list()
   verb = words.first() else fail ParseError.unknown

@@ -35,6 +35,8 @@ pub fn handle_connection(edit connection: listener.Connection) {
 }
 
 fn respond(line: [u8]) -> Text {
+  claim before commands.run(_, given) { last protocol.parse(line) returned given }
+
   command = protocol.parse(line)
   shared_state.change(Shared, (state, _) => commands.run(edit state, command))
 }
