@@ -89,6 +89,8 @@ its reading looks like a steady block, so it's noticed only once the power moves
   out from them, are only tested.
 - A missing reading is a fault at once. During any fault the block is given no power. No command
   but `RESET` ends a fault, and nor does time. A reset needs a reading, and doesn't restart the heater.
+- `no_rise` and `no_fall` latch exactly when their count passes 3,000 percent-seconds, in any mode.
+  Until then no command changes the count, so repeating one doesn't put off the fault.
 - A command that the controller refuses leaves it unchanged.
 - The server's own arithmetic and indexes stay in range, apart from the 64-bit count of seconds. That
   proposed gains fit their range is checked on every run.

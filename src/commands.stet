@@ -12,6 +12,11 @@ pub fn run(edit bench: Bench, command: Command) -> Text {
     bench.controller.mode == :faulted(fault)
   }
 
+  // **No rise.** Until there's a fault, only the passing of time changes the watchdog's count.
+  claim if command is not :step(_) and old bench.controller.mode is not :faulted(_) {
+    bench.controller.watchdog == old bench.controller.watchdog
+  }
+
   match command {
     :status | :trend(_) | :show_gains | :show_proposal => {}
     :set_target(target) => bench.controller.set_target(target)

@@ -176,6 +176,29 @@ test "a sensor that sticks above the target is noticed too, and again after a re
   expect send(edit bench, "STEP 3600").ends_with(" fault=none")
 }
 
+// A machine's own program sends the same lines over and over. Each of these keeps full power on.
+test "repeating a command doesn't put off no_rise" {
+  var bench = bench_after(["TARGET 300", "GAINS 9 0 0", "SENSOR stuck", "POWER 100"])
+  lines: List<Str> = each(
+    ["TARGET 300"],
+    ["TARGET 299", "TARGET 300"],
+    ["MANUAL"],
+    ["AUTO"],
+    ["AUTO", "MANUAL"],
+    ["POWER 0", "POWER 100"],
+    ["GAINS 8 0 0", "GAINS 9 0 0"],
+    ["TUNE"],
+    ["TUNE", "ABORT"],
+    ["SENSOR ok", "SENSOR stuck", "HEATER dead", "HEATER ok"],
+    ["STATUS", "TREND 1", "PROPOSAL", "ACCEPT", "RESET"],
+  )
+  for second in 1..=32 {
+    for line in lines { _ = send(edit bench, line) }
+
+    expect send(edit bench, "STEP 1").ends_with(" fault=no_rise") == (second == 32)
+  }
+}
+
 test "noise doesn't hide a dead heater" (lag: Lag, delay: Delay) {
   var bench = Bench(Block(lag, delay))
   send_all(edit bench, ["SENSOR noisy", "HEATER dead", "POWER 100"])

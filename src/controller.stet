@@ -24,7 +24,7 @@ pub type Controller {
   pub readonly gains: Gains = pid.factory_gains,
   pub readonly proposal: Proposal? = none,  // from the latest run that settled
   pub readonly outcome: Outcome = :never_run,
-  watchdog: Watchdog = Watchdog(),
+  pub readonly watchdog: Watchdog = Watchdog(),
 }
   // **Broken sensor.** With no reading there's a fault, and with a fault the heater is off.
   claim if @reading is none { @mode is :faulted(_) }
@@ -41,6 +41,9 @@ pub type Controller {
       after == before and @power == old @power
     }
   }
+
+  // **No rise.** No command puts off a fault, however often it's repeated.
+  claim every pub method except [sample, reset] { @watchdog == old @watchdog }
 
   // **Refusals.** A refused command changes nothing.
   claim every pub method {
@@ -176,6 +179,17 @@ pub fn Controller.sample(edit self, measured: Reading?) {
   claim if old @mode is :manual { @mode is :faulted(_) or @power == old @power }
   claim if old @mode is :automatic(before) {
     @mode is :faulted(_) or (@power - old @power).abs() <= before.max_change
+  }
+
+  // **No rise.** The watchdog counts every second, in every mode, up to 3,000 percent-seconds.
+  claim if old @mode is not :faulted(_) and measured is some(reading) {
+    if (old @watchdog).heating_after(old @power, reading) > 300_000 {
+      @mode is :faulted(:no_rise)
+    } else if (old @watchdog).cooling_after(old @power, reading) > 300_000 {
+      @mode is :faulted(:no_fall)
+    } else {
+      @mode is not :faulted(_) and @watchdog.follows(old @watchdog, old @power, reading)
+    }
   }
 
   // A run is called settled only if its own latest swings were regular.

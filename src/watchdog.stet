@@ -15,7 +15,37 @@ const max_unanswered: Percent = 3_000
 
 pub type Alarm = no_rise | no_fall
 
-pub type Watchdog { heating: Tally = Tally {}, cooling: Tally = Tally {} }
+pub type Watchdog { pub readonly heating: Tally = Tally {}, pub readonly cooling: Tally = Tally {} }
+
+// How far the power is above what holds the reading, in hundredths of a percent.
+spec fn surplus(power: Power, reading: Reading) -> Int { power.units - (reading.units - 2000) / 4 }
+
+// What a tally comes to after one more second, in hundredths. It counts the push beyond 5 points,
+// and starts again only when the reading has moved 2 degrees the right way.
+spec fn Tally.total_after(self, push: Int, position: Int) -> Int {
+  carried = if position >= @start.units + 200 { 0 } else { @unanswered.units }
+  max(carried + push - 500, 0)
+}
+
+// Whether this is the tally a second later. A new count is measured from where the reading is then.
+spec fn Tally.follows(self, before: Tally, push: Int, position: Int) -> Bool {
+  is_new = before.unanswered == 0 or position >= before.start.units + 200
+  @unanswered.units == before.total_after(push, position)
+    and @start.units == if is_new { position } else { before.start.units }
+}
+
+pub spec fn Watchdog.follows(self, before: Watchdog, power: Power, reading: Reading) -> Bool {
+  @heating.follows(before.heating, surplus(power, reading), reading.units)
+    and @cooling.follows(before.cooling, -surplus(power, reading), -reading.units)
+}
+
+pub spec fn Watchdog.heating_after(self, power: Power, reading: Reading) -> Int {
+  @heating.total_after(surplus(power, reading), reading.units)
+}
+
+pub spec fn Watchdog.cooling_after(self, power: Power, reading: Reading) -> Int {
+  @cooling.total_after(-surplus(power, reading), -reading.units)
+}
 
 pub fn Watchdog.new() -> Watchdog { Watchdog {} }
 
@@ -29,10 +59,11 @@ pub fn Watchdog.observe(edit self, power: Power, reading: Reading) -> Alarm? {
 
 // How much the heater has pushed one way since the reading last moved that way. For cooling, both
 // are negated.
-type Tally { unanswered: Percent = 0, start: Position = 0 } where 0 <= unanswered <= max_unanswered
+pub type Tally { pub readonly unanswered: Percent = 0, pub readonly start: Position = 0 }
+  where 0 <= unanswered <= max_unanswered
 
 type Push = Percent where -120 <= it <= 120
-type Position = Degrees where -500 <= it <= 500
+pub type Position = Degrees where -500 <= it <= 500
 
 // Returns true if this push is more than may go unanswered.
 fn Tally.add(edit self, push: Push, position: Position) -> Bool {
