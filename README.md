@@ -81,9 +81,9 @@ from cold, and longer at less. `no_fall` is the reverse. A sensor that sticks wh
 its reading looks like a steady block, so it's noticed only once the power moves.
 
 ## What's proved
-- Switching between manual and automatic leaves the power exactly as it was. In the next second the
-  controller moves it by at most half a point, whatever the gains and the target, unless a fault
-  turns it off.
+- Switching between manual and automatic leaves the power exactly as it was. Manual then holds it.
+  Automatic moves it by at most half a point in the first second, one point in the next, and so on,
+  whatever the gains and the target, unless a fault turns it off.
 - A tuning run never changes the gains in use. It changes the proposal only as it settles, and a
   proposal always carries four regular swings. Measuring the swings, and the gains that are worked
   out from them, are only tested.

@@ -38,12 +38,33 @@ pub fn Bench.new(take block: Block = Block()) -> Bench {
   Bench { controller: Controller(block.temperature()), block }
 }
 
+spec fn has_eased(before: Controller, after: Controller, seconds: Int) -> Bool {
+  if before.mode is :automatic(first) and after.mode is not :faulted(_) {
+    limit = first.max_change.units
+    (after.power - before.power).units.abs() <= limit * seconds + 25 * seconds * (seconds - 1)
+      and after.mode is :automatic(last)
+      and last.max_change.units == min(limit + 50 * seconds, 10_000)
+  }
+}
+
 pub fn Bench.run(edit self, seconds: Step) {
   // **The latch.** Time doesn't end a fault, and an open wire always starts one.
   claim if old @controller.mode is :faulted(fault) { @controller.mode == :faulted(fault) }
   claim if old @sensor.condition is :open { @controller.mode is :faulted(_) }
 
-  for _ in 0..seconds { @tick() }
+  // **No jump.** Manual holds the power. A loop's limit grows by half a point each second, and the
+  // power moves by no more than those limits add up to.
+  claim if old @controller.mode is :manual and @controller.mode is not :faulted(_) {
+    @controller.mode is :manual and @controller.power == old @controller.power
+  }
+
+  claim has_eased(old @controller, @controller, seconds)
+
+  for done in 0..seconds {
+    invariant has_eased(old @controller, @controller, done)
+
+    @tick()
+  }
 }
 
 fn Bench.tick(edit self) {

@@ -7,6 +7,23 @@ import ./tuner { Proposal }
 import ./units { Reading }
 
 pub fn run(edit bench: Bench, command: Command) -> Text {
+  // **No jump.** A switch leaves the power alone, and a new loop begins with its smallest limit.
+  // Only time moves a running loop's power, or widens its limit.
+  claim if command is :automatic | :manual {
+    bench.controller.power == old bench.controller.power
+      and succeeds == (old bench.controller.mode is :manual | :automatic(_))
+  }
+
+  claim if command is :manual and succeeds { bench.controller.mode is :manual }
+  claim if command is :automatic and succeeds { bench.controller.mode is :automatic(_) }
+  claim if command is not :step(_) and bench.controller.mode is :automatic(after) {
+    if old bench.controller.mode is :automatic(before) {
+      after == before and bench.controller.power == old bench.controller.power
+    } else {
+      after.max_change == 0.5
+    }
+  }
+
   // **The latch.** RESET is the only command that ends a fault, or changes its reason.
   claim if command is not :reset and old bench.controller.mode is :faulted(fault) {
     bench.controller.mode == :faulted(fault)

@@ -1,5 +1,5 @@
 import ./block { Block, Delay, Lag }
-import ./units { Degrees, Power, Target }
+import ./units { Degrees, Percent, Power, Target }
 
 // Answers a line as talk.stet does.
 fn send(edit bench: Bench, line: Str) -> Text {
@@ -102,6 +102,24 @@ test "far from the target, automatic eases in" {
     send_all(edit bench, ["AUTO", "STEP 1"])  // Repeating AUTO doesn't restart the loop.
     expect bench.controller.power == power
   }
+}
+
+test "the easing lasts until the power has crossed its whole range, either way" {
+  is_rising = each(true, false)
+  var bench =
+    bench_after(if is_rising { ["TARGET 400"] } else { ["POWER 100", "STEP 600", "TARGET 0"] })
+  send_all(edit bench, ["GAINS 100 0 0", "AUTO"])
+  for second in 1..=25 {
+    bench.run(1)
+    moved = min(Percent.units(25 * second * (second + 1)), 100)
+    expect bench.controller.power == if is_rising { moved } else { 100 - moved }
+  }
+}
+
+test "a new target moves the power at once only when the loop has eased in" {
+  (seconds, power): (Int, Power) = each((5, 3), (60, 30.5), (198, 99.5), (199, 100))
+  var bench = bench_after(["GAINS 100 0 0", "AUTO", "STEP {seconds}", "TARGET 400", "STEP 1"])
+  expect bench.controller.power == power
 }
 
 // ## Faults

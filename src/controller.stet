@@ -176,9 +176,16 @@ pub fn Controller.reset(edit self) {
 // Takes this second's reading, if the sensor gave one, and decides the power for the next second.
 pub fn Controller.sample(edit self, measured: Reading?) {
   claim @reading == measured
-  claim if old @mode is :manual { @mode is :faulted(_) or @power == old @power }
-  claim if old @mode is :automatic(before) {
-    @mode is :faulted(_) or (@power - old @power).abs() <= before.max_change
+
+  // **No jump.** Manual holds the power. A loop keeps within a limit that grows by half a point.
+  claim if old @mode is :manual and @mode is not :faulted(_) {
+    @mode is :manual and @power == old @power
+  }
+
+  claim if old @mode is :automatic(before) and @mode is not :faulted(_) {
+    (@power - old @power).abs() <= before.max_change
+      and @mode is :automatic(after)
+      and after.max_change == min(before.max_change + 0.5, 100)
   }
 
   // **No rise.** The watchdog counts every second, in every mode, up to 3,000 percent-seconds.

@@ -42,6 +42,7 @@ pub data Input { target: Target, reading: Reading, last_reading: Reading, power:
 
 pub fn Loop.next_power(edit self, gains: Gains, input: Input) -> Power {
   claim (result - input.power).abs() <= old @max_change
+  claim @max_change == min(old @max_change + 0.5, 100)
 
   // The slope is the reading's and not the error's, so a new target gives it no kick.
   rise = (input.reading - input.last_reading).units * slope_per_unit
