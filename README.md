@@ -87,6 +87,8 @@ its reading looks like a steady block, so it's noticed only once the power moves
 - A tuning run never changes the gains in use. It changes the proposal only as it settles, and a
   proposal always carries four regular swings. Measuring the swings, and the gains that are worked
   out from them, are only tested.
+- A run that ends without a fault goes back to the mode that it began in. Manual gets its earlier
+  power, and automatic eases in from the power that the loop had accumulated.
 - A missing reading is a fault at once. During any fault the block is given no power. No command
   but `RESET` ends a fault, and nor does time. A reset needs a reading, and doesn't restart the heater.
 - `no_rise` and `no_fall` latch exactly when their count passes 3,000 percent-seconds, in any mode.

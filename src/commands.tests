@@ -324,6 +324,41 @@ test "a run ends in the mode that it began in" {
   expect send(edit bench, "STEP 3600").contains(" mode={mode} target=200.00 reading=200.00 ")
 }
 
+// Steps to the second in which the run ends.
+fn finish_run(edit bench: Bench) {
+  while bench.controller.outcome is :running { bench.run(1) }
+}
+
+test "however a run ends, it gives back the manual power, or what the loop had accumulated" {
+  mode = each("manual", "auto")
+  (lines, outcome): (List<Str>, Str) = each(
+    (["TARGET 200", "TUNE"], "settled"),
+    (["TARGET 50", "SENSOR noisy", "TUNE"], "irregular"),
+    (["TARGET 10", "TUNE"], "timed_out"),
+    (["TARGET 200", "TUNE", "STEP 50", "ABORT"], "aborted"),
+  )
+
+  // With no ki the loop keeps its 45%, while the error takes its power above that.
+  var bench = bench_after(["GAINS 1 0 0", "POWER 45", "TARGET 200", mode, "STEP 10"])
+  expect (bench.controller.power > 45) == (mode == "auto")
+  send_all(edit bench, lines)
+  finish_run(edit bench)
+  status = send(edit bench, "STATUS")
+  expect status.contains(" mode={mode} ") and status.contains(" power=45.00 tuning={outcome} ")
+
+  send_all(edit bench, ["TARGET 400", "STEP 1"])
+  expect bench.controller.power == if mode == "auto" { 45.5 } else { 45 }
+}
+
+test "a block that was holding its target doesn't sag after a run" {
+  var bench = bench_after(["TARGET 200", "AUTO", "STEP 3600", "TUNE"])
+  finish_run(edit bench)
+  for _ in 0..1200 {
+    bench.run(1)
+    expect (bench.block.temperature() - 200).abs() <= 15
+  }
+}
+
 // ## The trend
 
 test "the trend shows the true temperature beside what the sensor says" {

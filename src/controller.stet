@@ -61,6 +61,19 @@ pub type Controller {
   }
   claim (@mode is :tuning(_, _)) == (@outcome is :running)
 
+  // **Going back.** Unless it faults, a run ends in the mode and at the power that it saved.
+  claim every pub method {
+    if old @mode is :tuning(_, resume) {
+      match @mode {
+        :tuning(_, kept) => kept == resume
+        :manual => not resume.is_automatic and @power == resume.power
+        :automatic(started) =>
+          resume.is_automatic and @power == resume.power and started == Loop(@power)
+        :faulted(_) => @outcome is :faulted
+      }
+    }
+  }
+
 pub fn Controller.new(reading: Reading) -> Controller { Controller { reading } }
 
 fn Controller.check_not_tuning(self) {
@@ -107,7 +120,7 @@ pub fn Controller.switch_to_automatic(edit self) {
   // **No jump.** The power stays where it is, and `sample` then keeps within `max_change`.
   claim @power == old @power
   claim succeeds == (old @mode is :manual | :automatic(_))
-  claim if old @mode is :manual { @mode is :automatic(started) and started.max_change <= 0.5 }
+  claim if old @mode is :manual { @mode is :automatic(started) and started == Loop(@power) }
 
   @check_ready()
   if @mode is :manual { @mode = :automatic(Loop(@power)) }
@@ -116,6 +129,17 @@ pub fn Controller.switch_to_automatic(edit self) {
 // ## Tuning
 
 pub fn Controller.start_tuning(edit self) {
+  // **Going back.** It saves the manual power, or the power that the loop has accumulated.
+  claim succeeds == (old @mode is :manual | :automatic(_))
+  claim if succeeds {
+    @mode is :tuning(_, saved)
+      and if old @mode is :automatic(running) {
+        saved.is_automatic and saved.power == running.resting_power()
+      } else {
+        not saved.is_automatic and saved.power == old @power
+      }
+  }
+
   @check_ready()
   reading = @reading else panic("with no reading there's a fault")
   resume = match @mode {
@@ -131,6 +155,9 @@ pub fn Controller.start_tuning(edit self) {
 }
 
 pub fn Controller.abort_tuning(edit self) {
+  claim succeeds == (old @mode is :tuning(_, _))
+  claim if succeeds { @outcome is :aborted }
+
   :tuning(_, resume) = @mode else fail Refusal.not_tuning
   @end_tuning(:aborted, resume)
 }

@@ -32,10 +32,18 @@ pub type Loop {
 } where 0 <= accumulated <= full_power_term
 
 // Starts as if the loop itself had arrived at this power, so it carries on from there.
-pub fn Loop.new(power: Power) -> Loop { Loop { accumulated: power.units * term_per_unit } }
+pub fn Loop.new(power: Power) -> Loop {
+  claim result.resting_power() == power and result.max_change == 0.5
+
+  Loop { accumulated: power.units * term_per_unit }
+}
 
 // The power that the loop would ask for if there were no error.
-pub fn Loop.resting_power(self) -> Power { Percent.units(@accumulated / term_per_unit) }
+pub fn Loop.resting_power(self) -> Power {
+  claim result.units == @accumulated / 10_000
+
+  Percent.units(@accumulated / term_per_unit)
+}
 
 // What the loop is told each second.
 pub data Input { target: Target, reading: Reading, last_reading: Reading, power: Power }
