@@ -35,7 +35,8 @@
 - Power that's already on its way still reaches the block after a fault, for the length of the delay.
 - `no_rise` and `no_fall` count the power that's more than 5 points from what holds the reading. They
   latch once that passes 3,000 percent-seconds without the reading moving 2 degrees the right way.
-  No command clears that count, apart from the `RESET` of a fault.
+  No command clears that count, apart from the `RESET` of a fault. So a fault can still latch just
+  after a part is mended, for the time that it was broken.
 - `SENSOR` takes effect at the next second's reading, so after `SENSOR ok` a second has to pass before
   an open sensor's fault can be reset.
 - Noise is the same in every run of the server, so at `--speed 0` the same commands give the same replies.

@@ -93,12 +93,14 @@ its reading looks like a steady block, so it's noticed only once the power moves
   but `RESET` ends a fault, and nor does time. A reset needs a reading, and doesn't restart the heater.
 - `no_rise` and `no_fall` latch exactly when their count passes 3,000 percent-seconds, in any mode.
   Until then no command changes the count, so repeating one doesn't put off the fault.
+- A healthy block never gets a fault, whatever its lag and delay and however it's driven, even with a
+  noisy sensor. Healthy means that no part has been broken since the start or the last `RESET`.
 - A command that the controller refuses leaves it unchanged.
 - The server's own arithmetic and indexes stay in range, apart from the 64-bit count of seconds. That
   proposed gains fit their range is checked on every run.
 
 ## What's only tested
-- That a stuck or loose sensor or a dead heater is noticed, and that a healthy block never faults.
+- That a stuck or loose sensor or a dead heater is noticed.
 - That the PID loop reaches its target, and that tuned gains overshoot by at most 5 degrees from cold.
 - The block's physics, the clock, the protocol, that each command calls the right part of the
   controller, and callers who act at the same time.

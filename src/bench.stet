@@ -2,6 +2,7 @@
 import shared_state { Queue, SharedState, Visitor }
 import ./block { Block }
 import ./controller { Controller }
+import ./health { is_healthy }
 import ./sensor { Sensor }
 import ./units { Degrees, Power, Reading, Target }
 
@@ -35,6 +36,8 @@ pub fn share(take bench: Bench) -> SharedState<Bench> {
 }
 
 pub fn Bench.new(take block: Block = Block()) -> Bench {
+  claim is_healthy(result)
+
   Bench { controller: Controller(block.temperature()), block }
 }
 
@@ -60,6 +63,9 @@ pub fn Bench.run(edit self, seconds: Step) {
 
   claim has_eased(old @controller, @controller, seconds)
 
+  // **No false alarm.** A healthy block doesn't get a fault, however long it runs.
+  claim if is_healthy(old self) { is_healthy(self) and @controller.mode is not :faulted(_) }
+
   for done in 0..seconds {
     invariant has_eased(old @controller, @controller, done)
 
@@ -73,10 +79,24 @@ fn Bench.tick(edit self) {
     if old @controller.mode is :faulted(_) { power == 0 }
   }
 
+  claim if is_healthy(old self) { is_healthy(self) }
+
   @time += 1
   @block.heat(if @heater is :dead { 0 } else { @controller.power })
   @controller.sample(@sensor.measure(@block.temperature()))
   @record()
+  proof {
+    if is_healthy(old self) and @controller.reading is some(reading) {
+      health.stays_explained(
+        old @block,
+        @block,
+        old @controller.watchdog,
+        @controller.watchdog,
+        old @controller.power,
+        reading,
+      )
+    }
+  }
 }
 
 fn Bench.record(edit self) {

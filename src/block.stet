@@ -12,13 +12,21 @@ pub const default_lag: Lag = 180
 pub const default_delay: Delay = 10
 
 // Finer than a reading, or a slow change would be rounded away each second.
-type Microdegrees = Int where 20_000_000 <= it <= 420_000_000
+pub type Microdegrees = Int where 20_000_000 <= it <= 420_000_000
 const microdegrees_per_unit = 10_000
 
 pub type Block {
-  lag: Lag,
-  in_transit: Deque<Power>,  // the power of each of the last `delay` seconds, oldest first
-  microdegrees: Microdegrees = ambient.units * microdegrees_per_unit,
+  pub readonly lag: Lag,
+  pub readonly in_transit: Deque<Power>,  // the power of the last `delay` seconds, oldest first
+  pub readonly microdegrees: Microdegrees = ambient.units * microdegrees_per_unit,
+}
+  claim 5 <= @in_transit.size <= 20
+
+// In hundredths of a percent-second.
+pub spec fn Block.power_in_transit(self) -> Int {
+  claim 0 <= result <= 10_000 * @in_transit.size
+
+  @in_transit.items().sum(power => power.units)
 }
 
 pub fn Block.new(lag: Lag = default_lag, delay: Delay = default_delay) -> Block {
@@ -34,8 +42,18 @@ pub fn Block.temperature(self) -> Degrees {
   Degrees.units((@microdegrees + microdegrees_per_unit / 2) / microdegrees_per_unit)
 }
 
+// Whether this is the block a second later. No heat is made or lost on the way to it.
+pub spec fn Block.follows(self, before: Block, power: Power) -> Bool {
+  gap = 20_000_000 + 40_000 * before.in_transit[0].units - before.microdegrees
+  @lag == before.lag
+    and @microdegrees == before.microdegrees + gap / @lag
+    and @in_transit.items() == before.in_transit.items()[1..] + [power]
+}
+
 // Runs the heater for one second.
 pub fn Block.heat(edit self, power: Power) {
+  claim @follows(old self, power)
+
   @in_transit.push_back(power)
   arriving = @in_transit.pop_front() else panic("one was just added")
   settles_at = (ambient.units + arriving.units * degrees_per_percent) * microdegrees_per_unit

@@ -1,6 +1,7 @@
 // Carries out a command on the bench, and words the reply.
 import ./bench { Bench, Sample }
 import ./controller { Mode, Refusal }
+import ./health { has_working_parts, is_healthy }
 import ./pid { Gains }
 import ./protocol { Command }
 import ./tuner { Proposal }
@@ -33,6 +34,16 @@ pub fn run(edit bench: Bench, command: Command) -> Text {
   claim if command is not :step(_) and old bench.controller.mode is not :faulted(_) {
     bench.controller.watchdog == old bench.controller.watchdog
   }
+
+  // **No false alarm.** A block is healthy until a caller breaks it, and again after a reset.
+  claim if has_working_parts(bench)
+      and (is_healthy(old bench) or (command is :reset and succeeds)) {
+    is_healthy(bench)
+  }
+
+  claim bench.sensor.condition
+    == if command is :set_sensor(new) { new } else { old bench.sensor.condition }
+  claim bench.heater == if command is :set_heater(new) { new } else { old bench.heater }
 
   match command {
     :status | :trend(_) | :show_gains | :show_proposal => {}

@@ -408,6 +408,27 @@ test "nor do the hardest swings of power, on the slowest and fastest blocks" {
   expect bench.controller.mode is :manual
 }
 
+test "after a reset, a mended block is healthy whatever came before" (
+  lag: Lag,
+  delay: Delay,
+  before: Script,
+  after: Script,
+) {
+  var bench = Bench(Block(lag, delay))
+  for (command, pause) in before {
+    _ = run(edit bench, command) catch _ {}
+    bench.run(pause)
+  }
+
+  send_all(edit bench, ["SENSOR open", "STEP 1", "SENSOR ok", "HEATER ok", "STEP 1", "RESET"])
+  for (command, pause) in after {
+    if breaks_something(command) { continue }
+    _ = run(edit bench, command) catch _ {}
+    bench.run(pause)
+    expect bench.controller.mode is not :faulted(_)
+  }
+}
+
 test "a refused command changes nothing" (script: Script) {
   var bench = Bench()
   for (command, pause) in script {

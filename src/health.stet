@@ -1,0 +1,77 @@
+// Why a healthy block never gets a fault. Nothing here runs.
+//
+// Power that the watchdog counts as unanswered has gone somewhere. Either it's still on its way, or
+// it has moved the block by less than the reading shows through its noise. The first is at most
+// 2,000 percent-seconds and the second about 750, so the count never reaches 3,000.
+import ./bench { Bench }
+import ./block { Block }
+import ./units { Power, Reading }
+import ./watchdog { Watchdog }
+
+// A hundredth of a percent holds the block this many microdegrees higher.
+const microdegrees_per_power_unit = 40_000
+
+// In microdegrees. It's the sensor's noise, and the rounding of a reading.
+const reading_error = 4_010_000
+
+// This holds at the start, and after any reset with working parts. It lasts until one is broken.
+pub spec fn is_healthy(bench: Bench) -> Bool {
+  has_working_parts(bench)
+    and bench.controller.mode is not :faulted(_)
+    and explains(bench.block, bench.controller.watchdog)
+}
+
+pub spec fn has_working_parts(bench: Bench) -> Bool {
+  bench.heater is :ok and bench.sensor.condition is :ok | :noisy
+}
+
+// The heat in the block and on its way there, over what it holds at `start`, in
+// microdegree-seconds.
+spec fn heat_above(block: Block, start: Int) -> Int {
+  block.lag * (block.microdegrees - start) + block.power_in_transit() * microdegrees_per_power_unit
+}
+
+// Whether the block accounts for all that the watchdog has counted.
+pub spec fn explains(block: Block, watchdog: Watchdog) -> Bool {
+  heating = watchdog.heating
+  cooling = watchdog.cooling  // Its start is negated.
+  put_in = heat_above(block, heating.start.units * 10_000 - reading_error)
+  held_back = 10_000 * block.in_transit.size * microdegrees_per_power_unit
+    - heat_above(block, -cooling.start.units * 10_000 + reading_error)
+  (heating.unanswered == 0 or heating.unanswered.units * microdegrees_per_power_unit <= put_in)
+    and (cooling.unanswered == 0
+      or cooling.unanswered.units * microdegrees_per_power_unit <= held_back)
+}
+
+// The 300 is what a second's step can lose by rounding.
+proof fn heat_is_conserved(before: Block, after: Block, power: Power) {
+  require after.follows(before, power)
+
+  claim power.units
+    <= after.power_in_transit()
+    <= power.units + 10_000 * (after.in_transit.size - 1)
+  claim (after.microdegrees - before.microdegrees).abs() <= 6_700_000
+  claim every start: Int {
+    gain = 20_000_000 + power.units * microdegrees_per_power_unit - before.microdegrees
+    (heat_above(after, start) - heat_above(before, start) - gain).abs() <= 300
+  }
+}
+
+// A second with a true reading raises no alarm, and the block accounts for the new count too.
+pub proof fn stays_explained(
+  before: Block,
+  after: Block,
+  watchdog: Watchdog,
+  next: Watchdog,
+  power: Power,
+  reading: Reading,
+) {
+  require explains(before, watchdog), after.follows(before, power)
+  require (reading.units * 10_000 - after.microdegrees).abs() <= reading_error
+
+  claim watchdog.heating_after(power, reading) <= 300_000
+  claim watchdog.cooling_after(power, reading) <= 300_000
+  claim if next.follows(watchdog, power, reading) { explains(after, next) }
+
+  heat_is_conserved(before, after, power)
+}
