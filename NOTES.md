@@ -39,4 +39,5 @@
   after a part is mended, for the time that it was broken.
 - `SENSOR` takes effect at the next second's reading, so after `SENSOR ok` a second has to pass before
   an open sensor's fault can be reset.
+- A loose sensor's reading never rises, even if noise had left it below the room's temperature.
 - Noise is the same in every run of the server, so at `--speed 0` the same commands give the same replies.

@@ -217,6 +217,14 @@ test "repeating a command doesn't put off no_rise" {
   }
 }
 
+test "a sensor that comes loose on a low, noisy reading doesn't pass for a rise" {
+  var bench = Bench(Block(60, 20))
+  send_all(edit bench, ["SENSOR noisy"])
+  expect send(edit bench, "STEP 7").contains(" reading=16.56 ")
+  send_all(edit bench, ["SENSOR loose", "POWER 100"])
+  expect send(edit bench, "STEP 32").ends_with(" fault=no_rise")
+}
+
 test "noise doesn't hide a dead heater" (lag: Lag, delay: Delay) {
   var bench = Bench(Block(lag, delay))
   send_all(edit bench, ["SENSOR noisy", "HEATER dead", "POWER 100"])

@@ -21,13 +21,15 @@ pub fn Sensor.new() -> Sensor { Sensor { noise: random.new(1) } }
 // Measures the block, once each second.
 pub fn Sensor.measure(edit self, truth: Reading) -> Reading? {
   require 20 <= truth <= 420
+  claim if @condition is :stuck | :loose { result == @last and @last <= old @last }
 
   @last = match @condition {
     :ok => truth
     :noisy => truth + Degrees.units(@noise.between(-max_noise.units, max_noise.units))
     :open => return none
     :stuck => @last
-    :loose => @last - Degrees.units((@last - block.ambient).units.ceil_div(loose_lag))
+    // Noise can leave it below the room. Warming from there would look like the heater's doing.
+    :loose => @last - Degrees.units(max(@last - block.ambient, 0).units.ceil_div(loose_lag))
   }
 
   @last
