@@ -1,6 +1,11 @@
 # Notes
 
 ## Open questions about the spec
+- **How hot is "running away"?** The spec gives no figure, so rule 4 has the one that the watchdog
+  can keep. It doesn't know its block, and has to wait out the longest delay, so a fast block gets
+  much hotter: with `--lag 60`, holding 200, a loose sensor takes it to about 310. If that's too hot,
+  the controller needs a second check, such as a fault for a reading that falls faster than any block
+  can cool. That would help with a loose sensor, but not with a stuck one.
 - **Do "stored gains" have to survive a restart?** Taken as no. They're stored in the running
   controller, and a restart is a new bench: a cold block, the factory gains and no fault.
 - **Does a good tuning run put its gains to use?** The spec says "proposes", so it doesn't. A caller
@@ -15,7 +20,10 @@
 2. A tuning run that doesn't settle into regular swings leaves all my stored gains exactly as they
    were, and that includes an earlier run's proposal.
 3. A broken sensor turns the heater off, and it stays off until I reset the fault.
-4. When heating produces no rise, I get a fault before the block runs away.
+4. When heating produces no rise, I get a fault before the block runs away. That means that with
+   a stuck or loose sensor, until I mend it or reset the fault, the block gets at most 12,400 / lag
+   degrees hotter than the higher of these: its last reading plus 21 degrees, and where the power
+   that was already on its way would take it.
 5. A healthy block never gets a fault, however I drive it.
 6. A command that's refused changes nothing.
 

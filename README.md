@@ -93,6 +93,11 @@ its reading looks like a steady block, so it's noticed only once the power moves
   but `RESET` ends a fault, and nor does time. A reset needs a reading, and doesn't restart the heater.
 - `no_rise` and `no_fall` latch exactly when their count passes 3,000 percent-seconds, in any mode.
   Until then no command changes the count, so repeating one doesn't put off the fault.
+- A stuck or loose sensor can't let the block run away, whatever callers do short of changing the
+  sensor or resetting the fault. Take the last reading plus 21 degrees, or where the power already on
+  its way would take the block, whichever is higher. The block gets at most 12,400 / lag degrees
+  hotter than that, which is 69 on the default block. On a fast, hot block this says nothing, since
+  it allows more than the 420 degrees that full power holds.
 - A healthy block never gets a fault, whatever its lag and delay and however it's driven, even with a
   noisy sensor. Healthy means that no part has been broken since the start or the last `RESET`.
 - A command that the controller refuses leaves it unchanged.

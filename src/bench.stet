@@ -3,6 +3,7 @@ import shared_state { Queue, SharedState, Visitor }
 import ./block { Block }
 import ./controller { Controller }
 import ./health { is_healthy }
+import ./runaway { has_seen_last_reading, is_contained }
 import ./sensor { Sensor }
 import ./units { Degrees, Power, Reading, Target }
 
@@ -36,7 +37,7 @@ pub fn share(take bench: Bench) -> SharedState<Bench> {
 }
 
 pub fn Bench.new(take block: Block = Block()) -> Bench {
-  claim is_healthy(result)
+  claim is_healthy(result) and has_seen_last_reading(result)
 
   Bench { controller: Controller(block.temperature()), block }
 }
@@ -66,11 +67,44 @@ pub fn Bench.run(edit self, seconds: Step) {
   // **No false alarm.** A healthy block doesn't get a fault, however long it runs.
   claim if is_healthy(old self) { is_healthy(self) and @controller.mode is not :faulted(_) }
 
+  // **No runaway.** runaway.stet says how hot a contained block can be.
+  claim has_seen_last_reading(self)
+  claim every level: Int {
+    if is_contained(old self, level) { is_contained(self, level) }
+  }
+
   for done in 0..seconds {
     invariant has_eased(old @controller, @controller, done)
+    invariant if is_healthy(old self) { is_healthy(self) }
+    invariant done == 0 or has_seen_last_reading(self)
+    invariant every level: Int {
+      if is_contained(old self, level) { is_contained(self, level) }
+    }
 
+    spec before = self
     @tick()
+    proof health.stays_healthy(before, self)
+    prove every level: Int {
+      if is_contained(before, level) { is_contained(self, level) }
+    } by {
+      runaway.stays_contained(before, self, level)
+    }
   }
+}
+
+pub spec fn Bench.power_given(self) -> Power {
+  if @heater is :dead { 0 } else { @controller.power }
+}
+
+// Whether this is the bench a second later, as far as the watchdog is concerned.
+pub spec fn Bench.follows(self, before: Bench) -> Bool {
+  @block.follows(before.block, before.power_given())
+    and @heater == before.heater
+    and @sensor.follows(before.sensor, @block.temperature())
+    and @controller.has_watched(
+      before.controller,
+      if @sensor.condition is :open { none } else { @sensor.last },
+    )
 }
 
 fn Bench.tick(edit self) {
@@ -79,24 +113,12 @@ fn Bench.tick(edit self) {
     if old @controller.mode is :faulted(_) { power == 0 }
   }
 
-  claim if is_healthy(old self) { is_healthy(self) }
+  claim @follows(old self)
 
   @time += 1
   @block.heat(if @heater is :dead { 0 } else { @controller.power })
   @controller.sample(@sensor.measure(@block.temperature()))
   @record()
-  proof {
-    if is_healthy(old self) and @controller.reading is some(reading) {
-      health.stays_explained(
-        old @block,
-        @block,
-        old @controller.watchdog,
-        @controller.watchdog,
-        old @controller.power,
-        reading,
-      )
-    }
-  }
 }
 
 fn Bench.record(edit self) {

@@ -4,6 +4,7 @@ import ./controller { Mode, Refusal }
 import ./health { has_working_parts, is_healthy }
 import ./pid { Gains }
 import ./protocol { Command }
+import ./runaway { has_seen_last_reading, is_contained }
 import ./tuner { Proposal }
 import ./units { Reading }
 
@@ -44,6 +45,14 @@ pub fn run(edit bench: Bench, command: Command) -> Text {
   claim bench.sensor.condition
     == if command is :set_sensor(new) { new } else { old bench.sensor.condition }
   claim bench.heater == if command is :set_heater(new) { new } else { old bench.heater }
+
+  // **No runaway.** A contained block stays so, until its sensor is changed or its fault is reset.
+  claim if has_seen_last_reading(old bench) { has_seen_last_reading(bench) }
+  claim if bench.sensor.condition is :stuck | :loose and (command is not :reset or fails) {
+    every level: Int {
+      if is_contained(old bench, level) { is_contained(bench, level) }
+    }
+  }
 
   match command {
     :status | :trend(_) | :show_gains | :show_proposal => {}

@@ -200,6 +200,19 @@ pub fn Controller.reset(edit self) {
 
 // ## Each second
 
+// Whether one second has led to the right fault, or else to none and the right count.
+pub spec fn Controller.has_watched(self, before: Controller, measured: Reading?) -> Bool {
+  if before.mode is :faulted(fault) { return @mode == :faulted(fault) }
+  reading = measured else return @mode is :faulted(:sensor_open)
+  if before.watchdog.heating_after(before.power, reading) > 300_000 {
+    @mode is :faulted(:no_rise)
+  } else if before.watchdog.cooling_after(before.power, reading) > 300_000 {
+    @mode is :faulted(:no_fall)
+  } else {
+    @mode is not :faulted(_) and @watchdog.follows(before.watchdog, before.power, reading)
+  }
+}
+
 // Takes this second's reading, if the sensor gave one, and decides the power for the next second.
 pub fn Controller.sample(edit self, measured: Reading?) {
   claim @reading == measured
@@ -216,15 +229,7 @@ pub fn Controller.sample(edit self, measured: Reading?) {
   }
 
   // **No rise.** The watchdog counts every second, in every mode, up to 3,000 percent-seconds.
-  claim if old @mode is not :faulted(_) and measured is some(reading) {
-    if (old @watchdog).heating_after(old @power, reading) > 300_000 {
-      @mode is :faulted(:no_rise)
-    } else if (old @watchdog).cooling_after(old @power, reading) > 300_000 {
-      @mode is :faulted(:no_fall)
-    } else {
-      @mode is not :faulted(_) and @watchdog.follows(old @watchdog, old @power, reading)
-    }
-  }
+  claim @has_watched(old self, measured)
 
   // A run is called settled only if its own latest swings were regular.
   claim if old @mode is :tuning(run, _) and @outcome is :settled {

@@ -32,7 +32,7 @@ spec fn heat_above(block: Block, start: Int) -> Int {
 }
 
 // Whether the block accounts for all that the watchdog has counted.
-pub spec fn explains(block: Block, watchdog: Watchdog) -> Bool {
+spec fn explains(block: Block, watchdog: Watchdog) -> Bool {
   heating = watchdog.heating
   cooling = watchdog.cooling  // Its start is negated.
   put_in = heat_above(block, heating.start.units * 10_000 - reading_error)
@@ -58,7 +58,7 @@ proof fn heat_is_conserved(before: Block, after: Block, power: Power) {
 }
 
 // A second with a true reading raises no alarm, and the block accounts for the new count too.
-pub proof fn stays_explained(
+proof fn stays_explained(
   before: Block,
   after: Block,
   watchdog: Watchdog,
@@ -74,4 +74,17 @@ pub proof fn stays_explained(
   claim if next.follows(watchdog, power, reading) { explains(after, next) }
 
   heat_is_conserved(before, after, power)
+}
+
+pub proof fn stays_healthy(before: Bench, after: Bench) {
+  require after.follows(before)
+
+  claim if is_healthy(before) { is_healthy(after) }
+
+  if is_healthy(before) {
+    stays_explained(
+      before.block, after.block, before.controller.watchdog, after.controller.watchdog,
+      before.controller.power, after.sensor.last,
+    )
+  }
 }

@@ -13,15 +13,30 @@ pub type Condition =
   | stuck  // It repeats its last reading.
   | loose  // It has fallen out of the block, and cools to the air around it.
 
-pub type Sensor { pub condition: Condition = :ok, last: Reading = block.ambient, noise: random.Rng }
+pub type Sensor {
+  pub condition: Condition = :ok,
+  pub readonly last: Reading = block.ambient,
+  noise: random.Rng,
+}
 
 // The seed is fixed, so the same commands always give the same readings.
 pub fn Sensor.new() -> Sensor { Sensor { noise: random.new(1) } }
 
+// Whether this is the sensor a second later, in a block that's at `truth`.
+pub spec fn Sensor.follows(self, before: Sensor, truth: Degrees) -> Bool {
+  @condition == before.condition and match @condition {
+    :ok => @last == truth
+    :noisy => (@last - truth).abs() <= 4
+    :open | :stuck => @last == before.last
+    :loose => @last <= before.last
+  }
+}
+
 // Measures the block, once each second.
 pub fn Sensor.measure(edit self, truth: Reading) -> Reading? {
   require 20 <= truth <= 420
-  claim if @condition is :stuck | :loose { result == @last and @last <= old @last }
+  claim @follows(old self, truth)
+  claim result == if @condition is :open { none } else { @last }
 
   @last = match @condition {
     :ok => truth
