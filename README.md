@@ -80,6 +80,21 @@ well over the power that holds the reading, and it didn't rise: that takes 32 se
 from cold, and longer at less. `no_fall` is the reverse. A sensor that sticks while the power suits
 its reading looks like a steady block, so it's noticed only once the power moves.
 
+The first 5 points of extra power aren't counted, and they hold the block 20 degrees higher. So a
+loose sensor, which reads 20, is never noticed while the power stays at 5% or less, where the block
+settles at 40 or below. At 6% it takes 50 minutes, and at 10% ten. Nor does a sensor that sticks at
+400 or more give `no_rise`.
+
+The controller doesn't know its block and has to wait out the longest delay, so a fast block gets
+much hotter before the heater is turned off. These are the peaks for a tuned loop that's holding 200:
+
+| `--lag` | `--delay` | The sensor comes loose | It sticks, and the target is raised to 400 |
+|-|-|-|-|
+| 60 | 5 | 311 | 341 |
+| 60 | 20 | 309 | 341 |
+| 180 | 10 | 246 | 263 |
+| 300 | 20 | 229 | 241 |
+
 ## What's proved
 - Switching between manual and automatic leaves the power exactly as it was. Manual then holds it.
   Automatic moves it by at most half a point in the first second, one point in the next, and so on,
@@ -105,7 +120,9 @@ its reading looks like a steady block, so it's noticed only once the power moves
   proposed gains fit their range is checked on every run.
 
 ## What's only tested
-- That a stuck or loose sensor or a dead heater is noticed.
+- How soon a stuck or loose sensor or a dead heater is noticed, and the peaks in the table above.
+- A tighter limit for a stuck or loose sensor: the block gets no hotter than full power would make it
+  in the time that the watchdog allows.
 - That the PID loop reaches its target, and that tuned gains overshoot by at most 5 degrees from cold.
 - The block's physics, the clock, the protocol, that each command calls the right part of the
   controller, and callers who act at the same time.

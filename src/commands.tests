@@ -1,21 +1,6 @@
 import ./block { Block, Delay, Lag }
+import ./helpers { Script, Seconds, bench_after, send, send_all }
 import ./units { Degrees, Percent, Power, Target }
-
-// Answers a line as talk.stet does.
-fn send(edit bench: Bench, line: Str) -> Text {
-  command = protocol.parse(line) catch e { return "ERR {e.name}" }
-  run(edit bench, command) catch e { "ERR {e.name}" }
-}
-
-fn send_all(edit bench: Bench, lines: [Str]) {
-  for line in lines { expect send(edit bench, line).starts_with("OK") }
-}
-
-fn bench_after(lines: [Str]) -> Bench {
-  var bench = Bench()
-  send_all(edit bench, lines)
-  bench
-}
 
 test "manual power heats the block" {
   var bench = Bench()
@@ -231,8 +216,6 @@ test "noise doesn't hide a dead heater" (lag: Lag, delay: Delay) {
   expect send(edit bench, "STEP 120").ends_with(" fault=no_rise")
 }
 
-type Seconds = Int where 1 <= it <= 120
-
 // Heat that the watchdog lets through is at most 3,100 percent-seconds, at four degrees each over
 // the lag, on top of the 20 degrees that its allowance holds.
 test "no pattern of power takes the block far past a stuck reading" (
@@ -387,9 +370,6 @@ test "the trend keeps the last hour" {
 }
 
 // ## Any commands in any order
-
-// Commands seldom come one second apart, so each is followed by a pause.
-type Script = List<(Command, Seconds)>
 
 fn breaks_something(command: Command) -> Bool {
   command is :set_heater(:dead) | :set_sensor(:open | :stuck | :loose)

@@ -1,0 +1,25 @@
+// Drives a bench as a caller would.
+import ./bench { Bench }
+import ./commands
+import ./protocol { Command }
+
+pub type Seconds = Int where 1 <= it <= 120
+
+// Commands seldom come one second apart, so each is followed by a pause.
+pub type Script = List<(Command, Seconds)>
+
+// Answers a line as talk.stet does.
+pub fn send(edit bench: Bench, line: Str) -> Text {
+  command = protocol.parse(line) catch e { return "ERR {e.name}" }
+  commands.run(edit bench, command) catch e { "ERR {e.name}" }
+}
+
+pub fn send_all(edit bench: Bench, lines: [Str]) {
+  for line in lines { expect send(edit bench, line).starts_with("OK") }
+}
+
+pub fn bench_after(lines: [Str]) -> Bench {
+  var bench = Bench()
+  send_all(edit bench, lines)
+  bench
+}

@@ -1,0 +1,127 @@
+import ./block { Delay }
+import ./helpers { Script, send, send_all }
+import ./units { Degrees, Percent, Target }
+import ./commands
+
+type Breakage = stuck | loose
+type Control = manual | auto | tune
+
+// Runs the bench, and returns the hottest that the block got.
+fn hottest_in(edit bench: Bench, seconds: Int) -> Degrees {
+  var highest = bench.block.temperature()
+  for _ in 0..seconds {
+    bench.run(1)
+    highest = max(highest, bench.block.temperature())
+  }
+
+  highest
+}
+
+// This is tighter than the proved bound, since it allows for the heat that the block loses. Nothing
+// does worse than full power from the level, for as long as the watchdog allows at the last
+// reading.
+fn worst_case(bench: Bench, delay: Delay) -> F64 {
+  var ahead = copy bench
+  ahead.heater = :dead
+  reading = F64(bench.sensor.last)
+  level = max(reading + 21.0, F64(hottest_in(edit ahead, delay)))
+  if level >= 420.0 { return 420.0 }
+  seconds = 3000.0 / ((400.0 - reading) / 4.0) + 1.0
+  420.01 - (420.0 - level) * (1.0 - 1.0 / F64(bench.block.lag)).pow(seconds)
+}
+
+fn tuned_and_holding(lag: Lag, delay: Delay, target: Target) -> Bench {
+  var bench = Bench(Block(lag, delay))
+  send_all(edit bench, ["TARGET {target}", "TUNE", "STEP 3600", "ACCEPT", "AUTO", "STEP 3600"])
+  bench
+}
+
+test "whenever the sensor breaks, no commands take the block past its worst case" (
+  lag: Lag,
+  delay: Delay,
+  target: Target,
+  control: Control,
+  before: Script,
+  breakage: Breakage,
+  after: Script,
+) {
+  var bench = Bench(Block(lag, delay))
+  send_all(edit bench, ["TARGET {target}", "AUTO", "STEP 600", control.name])
+  for (command, pause) in before {
+    _ = commands.run(edit bench, command) catch _ {}
+    bench.run(pause)
+  }
+
+  send_all(edit bench, ["SENSOR {breakage.name}"])
+  limit = worst_case(bench, delay)
+  flat_out: Script = [(:abort, 1), (:set_heater(:ok), 1), (:manual, 1), (:set_power(100), 120)]
+  for (command, pause) in after + flat_out {
+    if command is :reset | :set_sensor(_) { continue }
+
+    // A STEP would hide its own seconds, so they're run here.
+    if command is not :step(_) {
+      _ = commands.run(edit bench, command) catch _ {}
+    }
+
+    seconds = if command is :step(steps) { steps + pause } else { pause }
+    expect F64(hottest_in(edit bench, seconds)) <= limit
+  }
+}
+
+test "creeping up under the allowance and then going flat out comes close to the worst case" {
+  delay: Delay = each(5, 20)
+  var bench = Bench(Block(each(60, 180, 300), delay))
+  power = each(0, 20, 45, 70)
+  send_all(edit bench, ["POWER {power}", "STEP 3600", "SENSOR stuck"])
+  limit = worst_case(bench, delay)
+  send_all(edit bench, ["POWER {power + 5}", "STEP 3600", "POWER 100"])
+
+  // The level has a degree to spare, and this may leave up to a second of the count unused.
+  slack = 1.0 + (420.0 - limit) / F64(bench.block.lag)
+  expect limit - slack <= F64(hottest_in(edit bench, 300)) <= limit
+  expect bench.controller.mode is :faulted(:no_rise)
+}
+
+type WarmTarget = Target where it >= 50
+
+test "a loose sensor is noticed on any block and in any mode, with no change of target" (
+  lag: Lag,
+  delay: Delay,
+  target: WarmTarget,
+  control: Control,
+) {
+  var bench = tuned_and_holding(lag, delay, target)
+  send_all(edit bench, [control.name, "SENSOR loose"])
+  limit = worst_case(bench, delay)
+  expect F64(hottest_in(edit bench, 1800)) <= limit
+  expect bench.controller.mode is :faulted(_)
+}
+
+// README.md has this table.
+test "how hot a broken sensor lets a tuned block get from 200" {
+  (lag, delay, loose, stuck): (Lag, Delay, Int, Int) =
+    each((60, 5, 311, 341), (60, 20, 309, 341), (180, 10, 246, 263), (300, 20, 229, 241))
+  (lines, expected): (List<Str>, Int) =
+    each((["SENSOR loose"], loose), (["SENSOR stuck", "TARGET 400"], stuck))
+  var bench = tuned_and_holding(lag, delay, 200)
+  send_all(edit bench, lines)
+  expect (hottest_in(edit bench, 600) - Degrees(expected)).abs() <= 0.5
+  expect bench.controller.mode is :faulted(:no_rise)
+}
+
+test "at 5% or less a loose sensor goes unnoticed, and the block stays at or under 40 degrees" {
+  power = each(0, 2, 5)
+  var bench = Bench(Block(each(60, 300)))
+  send_all(edit bench, ["POWER {power}", "STEP 3600", "SENSOR loose"])
+  expect hottest_in(edit bench, 7200) <= 40
+  expect bench.controller.mode is :manual
+}
+
+test "just over 5% it's noticed, slowly" {
+  (power, seconds): (Percent, Int) = each((5.01, 300_001), (6, 3001), (10, 601))
+  var bench = Bench()
+  send_all(edit bench, ["SENSOR loose", "POWER {power}"])
+  expect hottest_in(edit bench, seconds - 1) <= Degrees.units(2000 + 4 * power.units)
+  expect bench.controller.mode is :manual
+  expect send(edit bench, "STEP 1").ends_with(" fault=no_rise")
+}
