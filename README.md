@@ -99,9 +99,9 @@ much hotter before the heater is turned off. These are the peaks for a tuned loo
 - Switching between manual and automatic leaves the power exactly as it was. Manual then holds it.
   Automatic moves it by at most half a point in the first second, one point in the next, and so on,
   whatever the gains and the target, unless a fault turns it off.
-- A tuning run never changes the gains in use. It changes the proposal only as it settles, and a
-  proposal always carries four regular swings. Measuring the swings, and the gains that are worked
-  out from them, are only tested.
+- Only `GAINS` and `ACCEPT` change the gains in use, and they're refused during a tuning run. The
+  proposal changes only when a run settles, and it always carries four regular swings. Measuring the
+  swings, and the gains that are worked out from them, are only tested.
 - A run that ends without a fault goes back to the mode that it began in. Manual gets its earlier
   power, and automatic eases in from the power that the loop had accumulated.
 - A missing reading is a fault at once. During any fault the block is given no power. No command
@@ -115,7 +115,8 @@ much hotter before the heater is turned off. These are the peaks for a tuned loo
   it allows more than the 420 degrees that full power holds.
 - A healthy block never gets a fault, whatever its lag and delay and however it's driven, even with a
   noisy sensor. Healthy means that no part has been broken since the start or the last `RESET`.
-- A command that the controller refuses leaves it unchanged.
+- A command that the controller refuses changes nothing. Only `TARGET` changes the target, and only
+  `SENSOR` and `HEATER` break or mend a part.
 - The server's own arithmetic and indexes stay in range, apart from the 64-bit count of seconds. That
   proposed gains fit their range is checked on every run.
 

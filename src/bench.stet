@@ -64,6 +64,12 @@ pub fn Bench.run(edit self, seconds: Step) {
 
   claim has_eased(old @controller, @controller, seconds)
 
+  // **Stored gains.** Time changes no setting, and changes the proposal only as a run settles.
+  claim @controller.gains == old @controller.gains and @controller.target == old @controller.target
+  claim @sensor.condition == old @sensor.condition and @heater == old @heater
+  claim @controller.proposal == old @controller.proposal
+    or (old @controller.outcome is :running and @controller.outcome is :settled)
+
   // **No false alarm.** A healthy block doesn't get a fault, however long it runs.
   claim if is_healthy(old self) { is_healthy(self) and @controller.mode is not :faulted(_) }
 

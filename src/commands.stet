@@ -31,6 +31,55 @@ pub fn run(edit bench: Bench, command: Command) -> Text {
     bench.controller.mode == :faulted(fault)
   }
 
+  // A reset needs a reading, and doesn't restart the heater.
+  claim if command is :reset {
+    succeeds
+      == (old bench.controller.mode is :faulted(_) and old bench.controller.reading is not none)
+  }
+
+  claim if command is :reset and succeeds {
+    bench.controller.mode is :manual and bench.controller.power == 0
+  }
+
+  // **Stored gains.** Only GAINS and ACCEPT change the gains, and not during a run. The proposal
+  // changes only when a run settles.
+  claim bench.controller.gains == match command {
+    :set_gains(gains) if succeeds => gains
+    :accept if succeeds => old bench.controller.proposal?.gains
+    else => old bench.controller.gains
+  }
+
+  claim if command is :set_gains(_) | :set_target(_) | :accept {
+    succeeds
+      == (old bench.controller.mode is not :tuning(_, _)
+        and (command is not :accept or old bench.controller.proposal is not none))
+  }
+
+  claim bench.controller.proposal == old bench.controller.proposal
+    or (command is :step(_)
+      and old bench.controller.outcome is :running
+      and bench.controller.outcome is :settled)
+
+  // **Refusals.** A refused command changes nothing.
+  claim if fails { identical(bench, old bench) }
+
+  // **No side effects.** Each of these is changed only by its own commands.
+  claim bench.controller.target
+    == if command is :set_target(new) and succeeds { new } else { old bench.controller.target }
+  claim bench.sensor.condition
+    == if command is :set_sensor(new) { new } else { old bench.sensor.condition }
+  claim bench.heater == if command is :set_heater(new) { new } else { old bench.heater }
+  claim if command is not :automatic
+      | :manual
+      | :set_power(_)
+      | :tune
+      | :abort
+      | :reset
+      | :step(_) {
+    bench.controller.mode == old bench.controller.mode
+      and bench.controller.power == old bench.controller.power
+  }
+
   // **No rise.** Until there's a fault, only the passing of time changes the watchdog's count.
   claim if command is not :step(_) and old bench.controller.mode is not :faulted(_) {
     bench.controller.watchdog == old bench.controller.watchdog
@@ -41,10 +90,6 @@ pub fn run(edit bench: Bench, command: Command) -> Text {
       and (is_healthy(old bench) or (command is :reset and succeeds)) {
     is_healthy(bench)
   }
-
-  claim bench.sensor.condition
-    == if command is :set_sensor(new) { new } else { old bench.sensor.condition }
-  claim bench.heater == if command is :set_heater(new) { new } else { old bench.heater }
 
   // **No runaway.** A contained block stays so, until its sensor is changed or its fault is reset.
   claim if has_seen_last_reading(old bench) { has_seen_last_reading(bench) }

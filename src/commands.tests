@@ -151,6 +151,15 @@ test "only RESET ends a fault, even once its cause is mended" {
   expect send(edit bench, "RESET").ends_with(" power=0.00 tuning=settled fault=none")
 }
 
+test "the target and the gains can be changed during a fault, and a reset keeps them" {
+  var bench = bench_after(["TARGET 200", "TUNE", "STEP 600", "SENSOR open", "STEP 1", "TARGET 150"])
+  gains = send(edit bench, each("ACCEPT", "GAINS 1 2 3"))
+  expect gains.starts_with("OK kp=")
+  send_all(edit bench, ["SENSOR ok", "STEP 1"])
+  expect send(edit bench, "RESET").contains(" mode=manual target=150.00 ")
+  expect send(edit bench, "GAINS") == gains
+}
+
 test "heating that produces no rise latches a fault before the block runs away" {
   var bench = bench_after(["GAINS 3 0.03 20", "TARGET 200", "AUTO", "STEP 3600"])
   send_all(edit bench, [each("SENSOR stuck", "SENSOR loose", "HEATER dead"), "TARGET 220"])
@@ -248,6 +257,19 @@ test "a run proposes gains, which aren't used until they're accepted" {
   expect send(edit bench, "PROPOSAL")
     == "OK kp=2.4973 ki=0.0273 kd=16.4975 periods=42,42,42,42 heights=23.18,23.18,23.17,23.17"
   expect send(edit bench, "ACCEPT") == "OK kp=2.4973 ki=0.0273 kd=16.4975"
+}
+
+test "a later run replaces the proposal, and accepting it leaves the loop running" {
+  var bench = bench_after(["TARGET 200", "AUTO", "TUNE", "STEP 600"])
+  first = send(edit bench, "PROPOSAL")
+  send_all(edit bench, ["TARGET 100", "TUNE", "STEP 1200"])
+  second = send(edit bench, "PROPOSAL")
+  expect second != first
+
+  status = send(edit bench, "STATUS")
+  expect status.contains(" mode=auto ")
+  expect second.starts_with(send(edit bench, "ACCEPT"))
+  expect send(edit bench, "STATUS") == status
 }
 
 type UsefulTarget = Target where it >= 30
