@@ -45,6 +45,16 @@ test "a bad argument is refused" {
   expect send(edit bench, line) == "ERR bad_argument"
 }
 
+test "a command that takes no argument refuses one" {
+  var bench = Bench()
+  verb = each("STATUS", "AUTO", "MANUAL", "TUNE", "ABORT", "PROPOSAL", "ACCEPT", "RESET")
+  expect send(edit bench, "{verb} off") == "ERR bad_argument"
+}
+
+test "bytes that aren't text are unknown" {
+  expect protocol.parse(concat(["AUTO ", [0xff]])) fails :unknown
+}
+
 // ## Manual and automatic
 
 test "gains are read back as they were set" {
@@ -330,6 +340,11 @@ test "a run can't be disturbed, only aborted" {
   expect send(edit bench, line) == "ERR tuning"
 }
 
+test "a run that starts above the target starts with the heater off" {
+  var bench = bench_after(["POWER 45", "STEP 3600", "TARGET 100"])
+  expect send(edit bench, "TUNE").ends_with(" power=0.00 tuning=running fault=none")
+}
+
 test "a run ends in the mode that it began in" {
   mode = each("manual", "auto")
   var bench = bench_after(["TARGET 200", "POWER 45", "STEP 3600", mode, "TUNE"])
@@ -384,6 +399,11 @@ test "the trend shows the true temperature beside what the sensor says" {
     "time=11 target=20.00 reading=20.00 power=90.00 block=22.00",
     "time=12 target=20.00 reading=none power=0.00 block=23.99",
   ]
+}
+
+test "the trend shows the target that each second had" {
+  var bench = bench_after(["TARGET 50", "STEP 1", "TARGET 60", "STEP 1", "TARGET 70"])
+  expect bench.recent_samples(5).map(sample => sample.target) == [50, 60]
 }
 
 test "the trend keeps the last hour" {

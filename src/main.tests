@@ -39,6 +39,45 @@ test "a bad argument keeps the connection, and an unknown or long line closes it
   })
 }
 
+test "a line may have 256 bytes, and a refusal keeps the connection" with scenarios {
+  with_server([], () => {
+    expect send("a", "{"ABORT".pad_end(256)}\n") == "ERR not_tuning\n"
+    expect send("a", "STATUS\n").starts_with("OK")
+    expect send("a", "{"STATUS".pad_end(257)}\n") == "ERR too_long\n"
+  })
+}
+
+test "a connection is closed after an hour of silence, and not before" with scenarios {
+  with_server(["--speed", "0"], () => {
+    expect send("a", "STATUS\n").starts_with("OK")
+    wait(59m)
+    expect not write_bytes("a", "", 1s).is_closed()
+    wait(2m)
+    expect write_bytes("a", "", 1s).is_closed()
+  })
+}
+
+test "with no flags, it's the README's block and it runs in real time" with scenarios {
+  with_server([], () => {
+    before = time_in(send("a", "TARGET 200\nTUNE\n"))
+    wait(399.9s)
+    expect (time_in(send("a", "STATUS\n")) - before - 400).abs() <= 1
+    expect send("a", "PROPOSAL\n")
+      == "OK kp=2.4973 ki=0.0273 kd=16.4975 periods=42,42,42,42 heights=23.18,23.18,23.17,23.17\n"
+  })
+}
+
+test "clients that drive a dead heater at once don't put off its fault" with scenarios {
+  with_server(["--speed", "0"], () => {
+    _ = send("a", "HEATER dead\nTARGET 300\nPOWER 100\nSTEP 1\n")
+    lines = ["TARGET 300", "MANUAL", "AUTO"]
+    _ = simulate(only: [], () => tasks.map(lines, line => send(line, "STEP 5\n{line}\nSTEP 5\n")))
+    expect send("a", "STATUS\n").ends_with(" power=100.00 tuning=never_run fault=none\n")
+    expect send("a", "STEP 1\n")
+      == "OK time=32 mode=fault target=300.00 reading=20.00 power=0.00 tuning=never_run fault=no_rise\n"
+  })
+}
+
 test "clients that step at once each get their own stretch of time" with scenarios {
   with_server(["--speed", "0"], () => {
     replies = simulate(only: [], () => tasks.map_index(3, i => send("client-{i}", "STEP 10\n")))

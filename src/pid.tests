@@ -37,3 +37,13 @@ test "error doesn't pile up while the heater is flat out or off" {
 
   expect pid.next_power(gains, at(200, 200)) == 50
 }
+
+test "the accumulated power can go all the way to either end" {
+  (reading, end): (Reading, Power) = each((190, 100), (210, 0))
+  var pid = steady_loop()
+  for _ in 0..100 {
+    _ = pid.next_power(Gains { kp: 0, ki: 0.1, kd: 0 }, at(reading, reading))
+  }
+
+  expect pid.resting_power() == end
+}

@@ -52,6 +52,11 @@ test "a swing is measured from one turning off to the next" {
   expect run.swings == [Swing { off: 3, on: 2, high: 104, low: 97 }]
 }
 
+test "a run heats first only if the block is below the target" {
+  expect Run(100, 99.99).power() == 100
+  expect Run(100, each(100, 300)).power() == 0
+}
+
 test "swings that keep growing are given up on" {
   var run = Run(200, 200), reading: Reading = 200, second = 0
   progress = finish(edit run, _ => {
@@ -67,6 +72,13 @@ test "swings that keep growing are given up on" {
 
 test "a target that the block can't swing around is given up on after an hour" {
   expect tune(Block(), each(0, 20)) is :timed_out
+}
+
+test "a run gets a full hour" {
+  var run = Run(100, 20)
+  for _ in 0..3600 { expect run.advance(20) is :running }
+
+  expect run.advance(20) is :timed_out
 }
 
 type UsefulTarget = Target where it >= 30
