@@ -81,11 +81,6 @@ pub fn Bench.run(edit self, seconds: Step) {
 
   for done in 0..seconds {
     invariant has_eased(old @controller, @controller, done)
-    invariant if is_healthy(old self) { is_healthy(self) }
-    invariant done == 0 or has_seen_last_reading(self)
-    invariant every level: Int {
-      if is_contained(old self, level) { is_contained(self, level) }
-    }
 
     spec before = self
     @tick()

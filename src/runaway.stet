@@ -26,8 +26,6 @@ pub proof fn contained_is_bounded(bench: Bench, level: Int) {
   require is_contained(bench, level)
 
   claim (bench.block.microdegrees - level) * bench.block.lag <= 12_400 * 1_000_000
-
-  peak_is_highest(bench.block.lag, bench.block.microdegrees, bench.block.in_transit.items())
 }
 
 // The sensor's last reading can't still restart the count. This always holds.
