@@ -25,7 +25,9 @@ test "clients share one block, which the flags describe" with scenarios {
 
 test "a bad argument keeps the connection, and an unknown or long line closes it" with scenarios {
   with_server([], () => {
-    expect send("a", "POWER 101\n") == "ERR bad_argument\n"
+    refused = write_bytes("a", "POWER 101\n", 1s)
+    expect refused.bytes() == "ERR bad_argument\n"
+    expect not refused.is_closed()
 
     unknown = write_bytes("a", "HEAT\nPOWER 100\n", 1s)
     expect unknown.bytes() == "ERR unknown\n"
@@ -41,8 +43,9 @@ test "a bad argument keeps the connection, and an unknown or long line closes it
 
 test "a line may have 256 bytes, and a refusal keeps the connection" with scenarios {
   with_server([], () => {
-    expect send("a", "{"ABORT".pad_end(256)}\n") == "ERR not_tuning\n"
-    expect send("a", "STATUS\n").starts_with("OK")
+    refused = write_bytes("a", "{"ABORT".pad_end(256)}\n", 1s)
+    expect refused.bytes() == "ERR not_tuning\n"
+    expect not refused.is_closed()
     expect send("a", "{"STATUS".pad_end(257)}\n") == "ERR too_long\n"
   })
 }
