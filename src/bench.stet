@@ -42,7 +42,13 @@ pub fn Bench.new(take block: Block = Block()) -> Bench {
   Bench { controller: Controller(block.temperature()), block }
 }
 
-spec fn has_eased(before: Controller, after: Controller, seconds: Int) -> Bool {
+// Unless there's a fault, manual holds the power. A loop's limit grows by half a point each second,
+// and the power moves by no more than those limits add up to.
+pub spec fn has_not_jumped(before: Controller, after: Controller, seconds: Int) -> Bool {
+  if before.mode is :manual and after.mode is not :faulted(_) {
+    return after.mode is :manual and after.power == before.power
+  }
+
   if before.mode is :automatic(first) and after.mode is not :faulted(_) {
     limit = first.max_change.units
     (after.power - before.power).units.abs() <= limit * seconds + 25 * seconds * (seconds - 1)
@@ -56,13 +62,8 @@ pub fn Bench.run(edit self, seconds: Step) {
   claim if old @controller.mode is :faulted(fault) { @controller.mode == :faulted(fault) }
   claim if old @sensor.condition is :open { @controller.mode is :faulted(_) }
 
-  // **No jump.** Manual holds the power. A loop's limit grows by half a point each second, and the
-  // power moves by no more than those limits add up to.
-  claim if old @controller.mode is :manual and @controller.mode is not :faulted(_) {
-    @controller.mode is :manual and @controller.power == old @controller.power
-  }
-
-  claim has_eased(old @controller, @controller, seconds)
+  // **No jump.** Time moves the power no faster than the mode allows.
+  claim has_not_jumped(old @controller, @controller, seconds)
 
   // **Stored gains.** Time changes no setting, and changes the proposal only as a run settles.
   claim @controller.gains == old @controller.gains and @controller.target == old @controller.target
@@ -80,7 +81,7 @@ pub fn Bench.run(edit self, seconds: Step) {
   }
 
   for done in 0..seconds {
-    invariant has_eased(old @controller, @controller, done)
+    invariant has_not_jumped(old @controller, @controller, done)
 
     spec before = self
     @tick()

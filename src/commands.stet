@@ -1,5 +1,5 @@
 // Carries out a command on the bench, and words the reply.
-import ./bench { Bench, Sample }
+import ./bench { Bench, Sample, has_not_jumped }
 import ./controller { Mode, Refusal }
 import ./health { has_working_parts, is_healthy }
 import ./pid { Gains }
@@ -24,6 +24,10 @@ pub fn run(edit bench: Bench, command: Command) -> Text {
     } else {
       after.max_change == 0.5
     }
+  }
+
+  claim if command is :step(seconds) {
+    has_not_jumped(old bench.controller, bench.controller, seconds)
   }
 
   // **The latch.** RESET is the only command that ends a fault, or changes its reason.
