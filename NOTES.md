@@ -6,6 +6,9 @@
   much hotter: with `--lag 60`, holding 200, a loose sensor takes it to about 310. If that's too hot,
   the controller needs a second check, such as a fault for a reading that falls faster than any block
   can cool. That would help with a loose sensor, but not with a stuck one.
+- **Does every broken sensor have to turn the heater off?** An open one does, at once. A stuck or
+  loose one is taken as broken only once the reading fails to answer the heater, so it goes unnoticed
+  while the power stays within 5 points of what holds its reading.
 - **Do "stored gains" have to survive a restart?** Taken as no. They're stored in the running
   controller, and a restart is a new bench: a cold block, the factory gains and no fault.
 - **Does a good tuning run put its gains to use?** The spec says "proposes", so it doesn't. A caller

@@ -114,16 +114,24 @@ much hotter before the heater is turned off. These are the peaks for a tuned loo
   hotter than that, which is 69 on the default block. On a fast, hot block this says nothing, since
   it allows more than the 420 degrees that full power holds.
 - A healthy block never gets a fault, whatever its lag and delay and however it's driven, even with a
-  noisy sensor. Healthy means that no part has been broken since the start or the last `RESET`.
+  noisy sensor. Healthy means that both parts have worked ever since the start or the last `RESET`.
 - A command that the controller refuses changes nothing. Only `TARGET` changes the target, and only
   `SENSOR` and `HEATER` break or mend a part.
 - The server's own arithmetic and indexes stay in range, apart from the 64-bit count of seconds. That
   proposed gains fit their range is checked on every run.
+
+**Where the proofs stop.** They cover a command once it has been parsed, and each simulated second.
+Of the parser, it's proved only that no line but `RESET` is read as a reset. Going back after a run
+is proved of the controller, and that `TUNE`, `ABORT` and `STEP` add nothing to it is tested. The
+temperatures are those of the simulated block. src/health.stet and src/runaway.stet have the
+arguments about a healthy block and a broken sensor.
 
 ## What's only tested
 - How soon a stuck or loose sensor or a dead heater is noticed, and the peaks in the table above.
 - A tighter limit for a stuck or loose sensor: the block gets no hotter than full power would make it
   in the time that the watchdog allows.
 - That the PID loop reaches its target, and that tuned gains overshoot by at most 5 degrees from cold.
-- The block's physics, the clock, the protocol, that each command calls the right part of the
-  controller, and callers who act at the same time.
+- The block's curve, the clock, the flags, reading commands and wording replies, the trend, and
+  callers who act at the same time.
+
+`ERR full` is neither proved nor tested.
