@@ -198,6 +198,21 @@ test "a sensor that sticks above the target is noticed too, and again after a re
   expect send(edit bench, "STEP 3600").ends_with(" fault=none")
 }
 
+test "a heater that's mended in time gets no fault while the block climbs back" {
+  var bench = Bench(Block(60, 5))
+  send_all(edit bench, ["TARGET 200", "TUNE", "STEP 3600", "ACCEPT", "AUTO", "STEP 3600"])
+  send_all(edit bench, ["HEATER dead", "STEP 40", "HEATER ok"])
+  expect send(edit bench, "STEP 3600")
+    .ends_with(" mode=auto target=200.00 reading=200.00 power=45.00 tuning=settled fault=none")
+}
+
+test "a mended sensor doesn't have to get back to where it was stuck" {
+  (wrong_way, right_way) = each(("POWER 0", "POWER 100"), ("POWER 90", "POWER 0"))
+  var bench = bench_after(["POWER 45", "STEP 3600", "SENSOR stuck", wrong_way, "STEP 70"])
+  send_all(edit bench, [right_way, "STEP 1", "SENSOR ok"])
+  expect send(edit bench, "STEP 3600").ends_with(" fault=none")
+}
+
 // A machine's own program sends the same lines over and over. Each of these keeps full power on.
 test "repeating a command doesn't put off no_rise" {
   var bench = bench_after(["TARGET 300", "GAINS 9 0 0", "SENSOR stuck", "POWER 100"])
