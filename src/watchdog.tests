@@ -1,3 +1,7 @@
+import ./bench { Bench }
+import ./block { Block, Delay, Lag }
+import ./helpers { Seconds, send_all }
+
 // Returns the first alarm within an hour, and the second at which it came.
 fn first_alarm(reading: Reading, power_at: fn(Int) -> Power) -> (Alarm, Int)? {
   var watchdog = Watchdog()
@@ -22,4 +26,55 @@ test "a still reading is fine at about the power that holds it" {
 
 test "short pauses don't put off the alarm for long" {
   expect first_alarm(20, second => if second % 10 == 0 { 0 } else { 100 }) == (:no_rise, 35)
+}
+
+// ## What a fault may blame
+
+// The power during a second, and the reading at its end.
+type Second { power: Power, reading: Reading }
+
+// Goes back over the last 3,000 percent-seconds that pushed one way, and returns the most that the
+// reading moved that way during them. The direction is 1 for heating, and -1 for cooling.
+fn largest_answer(history: [Second], direction: Int) -> Degrees {
+  var pushed = 0, furthest: Degrees = -500, largest: Degrees = 0
+  for second in reverse history {
+    furthest = max(furthest, second.reading * direction)
+    largest = max(largest, furthest - second.reading * direction)
+    pushed += direction * (second.power.units - (second.reading.units - 2000) / 4) - 500
+    if pushed > 300_000 { return largest }
+  }
+
+  panic("the fault came with less than 3,000 percent-seconds to blame")
+}
+
+type Breakage = dead | stuck | loose
+
+// Ten degrees is more than noise can explain.
+test "no fault blames power that moved the reading ten degrees the right way" (
+  lag: Lag,
+  delay: Delay,
+  start: Power,
+  is_noisy: Bool,
+  outages: List<(Breakage, Power, Seconds, Power)>,
+) {
+  var bench = Bench(Block(lag, delay)), history = List<Second>()
+  mend: List<Str> = ["HEATER ok", if is_noisy { "SENSOR noisy" } else { "SENSOR ok" }]
+  send_all(edit bench, mend + ["POWER {start}", "STEP 3600"])
+  for (breakage, power, seconds, next_power) in outages {
+    line = if breakage is :dead { "HEATER dead" } else { "SENSOR {breakage.name}" }
+    send_all(edit bench, [line, "POWER {power}"])
+    for second in 0..seconds + 200 {
+      if second == seconds { send_all(edit bench, ["POWER {next_power}"]) }
+      if second == seconds + 1 { send_all(edit bench, mend) }
+
+      given = bench.controller.power
+      bench.run(1)
+      history.push(Second { power: given, reading: bench.sensor.last })
+      if bench.controller.mode is :faulted(fault) {
+        expect largest_answer(history, if fault is :no_rise { 1 } else { -1 }) < 10
+        send_all(edit bench, ["RESET"])
+        history.clear()
+      }
+    }
+  }
 }
