@@ -45,9 +45,10 @@
   changed. A fault keeps its first reason.
 - Power that's already on its way still reaches the block after a fault, for the length of the delay.
 - `no_rise` and `no_fall` count the power that's more than 5 points from what holds the reading. They
-  latch once that passes 3,000 percent-seconds without the reading moving 2 degrees the right way.
-  No command clears that count, apart from the `RESET` of a fault. So a fault can still latch just
-  after a part is mended, for the time that it was broken.
+  latch once that passes 3,000 percent-seconds without the reading moving the right way, either 2
+  degrees from where the count began or 10 from the furthest that it has gone the wrong way since.
+  No command clears that count, apart from the `RESET` of a fault. So a fault can still latch after a
+  part is mended, if the count runs out before the reading has had time to answer.
 - `SENSOR` takes effect at the next second's reading, so after `SENSOR ok` a second has to pass before
   an open sensor's fault can be reset.
 - A loose sensor's reading never rises, even if noise had left it below the room's temperature.

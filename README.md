@@ -130,6 +130,8 @@ arguments about a healthy block and a broken sensor.
 - How soon a stuck or loose sensor or a dead heater is noticed, and the peaks in the table above.
 - A tighter limit for a stuck or loose sensor: the block gets no hotter than full power would make it
   in the time that the watchdog allows.
+- That `no_rise` and `no_fall` never blame power that moved the reading 10 degrees the right way, as
+  it does once a part is mended.
 - That the PID loop reaches its target, and that tuned gains overshoot by at most 5 degrees from cold.
 - The block's curve, the clock, the flags, reading commands and wording replies, the trend, and
   callers who act at the same time.

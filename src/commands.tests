@@ -250,6 +250,20 @@ test "noise doesn't hide a dead heater" (lag: Lag, delay: Delay) {
   expect send(edit bench, "STEP 120").ends_with(" fault=no_rise")
 }
 
+test "nor does it put off the fault while a hot block cools" (lag: Lag, delay: Delay) {
+  var quiet = Bench(Block(lag, delay))
+  power = each(20, 50, 90)
+  send_all(edit quiet, ["POWER {power}", "STEP 3600", "HEATER dead", "STEP {delay + lag / 4}"])
+  var noisy = copy quiet
+  send_all(edit noisy, ["SENSOR noisy"])
+  while quiet.controller.mode is :manual {
+    quiet.run(1)
+    noisy.run(1)
+  }
+
+  expect send(edit noisy, "STEP 10").ends_with(" fault=no_rise")
+}
+
 // Heat that the watchdog lets through is at most 3,100 percent-seconds, at four degrees each over
 // the lag, on top of the 20 degrees that its allowance holds.
 test "no pattern of power takes the block far past a stuck reading" (

@@ -9,6 +9,9 @@ import ./units { Degrees, Percent, Power, Reading }
 const allowance: Percent = 5  // A difference this small isn't counted.
 const answer: Degrees = 2     // The reading has answered once it has moved this far.
 
+// Noise alone can put two readings this far apart.
+const noise_spread: Degrees = 8
+
 // In percent-seconds. The longest delay hides 2,000 of them, and the rest moves even the slowest
 // block by 13 degrees, which is more than `answer` plus the sensor's noise.
 const max_unanswered: Percent = 3_000
@@ -27,11 +30,12 @@ spec fn Tally.total_after(self, push: Int, position: Int) -> Int {
   max(carried + push - 500, 0)
 }
 
-// Whether this is the tally a second later. A new count is measured from where the reading is then.
+// Whether this is the tally a second later. A new count is measured from where the reading is then,
+// and an old one from no more than 8 degrees ahead of the reading.
 spec fn Tally.follows(self, before: Tally, push: Int, position: Int) -> Bool {
   is_new = before.unanswered == 0 or position >= before.start.units + 200
   @unanswered.units == before.total_after(push, position)
-    and @start.units == if is_new { position } else { before.start.units }
+    and @start.units == if is_new { position } else { min(before.start.units, position + 800) }
 }
 
 pub spec fn Watchdog.follows(self, before: Watchdog, power: Power, reading: Reading) -> Bool {
@@ -71,6 +75,10 @@ fn Tally.add(edit self, push: Push, position: Position) -> Bool {
     @unanswered = 0
     @start = position
   }
+
+  // A reading that has gone the wrong way needn't come all the way back to answer. The start keeps
+  // its distance, or noise would pass for an answer.
+  @start = min(@start, position + noise_spread)
 
   total = max(@unanswered + push - allowance, 0)
   if total > max_unanswered { return true }

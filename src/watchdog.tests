@@ -28,6 +28,20 @@ test "short pauses don't put off the alarm for long" {
   expect first_alarm(20, second => if second % 10 == 0 { 0 } else { 100 }) == (:no_rise, 35)
 }
 
+test "a reading that has gone the wrong way answers by coming back ten degrees" {
+  (power, away, back, alarm): (Power, Reading, Reading, Alarm?) = each(
+    (100, 150, 160, none),
+    (100, 150, 159.99, :no_rise),
+    (0, 250, 240, none),
+    (0, 250, 240.01, :no_fall),
+  )
+  var watchdog = Watchdog()
+  _ = watchdog.observe(power, 200)
+  for _ in 0..40 { _ = watchdog.observe(power, away) }
+
+  expect List.filled_by(40, _ => watchdog.observe(power, back)).last() == some(alarm)
+}
+
 // ## What a fault may blame
 
 // The power during a second, and the reading at its end.
