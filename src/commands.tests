@@ -90,6 +90,13 @@ test "at the target, automatic carries on with the manual power" {
   }
 }
 
+test "once the reading has stopped changing, kd doesn't move the power" {
+  (before, after) = each((0, 45), (90, 45))
+  var bench = bench_after(["GAINS 0 0 0", "POWER {before}", "STEP 3600", "POWER {after}", "AUTO"])
+  send_all(edit bench, ["STEP 3600", "GAINS 0 0 10000"])
+  expect send(edit bench, "STEP 5").contains(" reading=200.00 power=45.00 ")
+}
+
 test "far from the target, automatic eases in" {
   var bench = bench_after(["GAINS 3 0.03 20", "POWER 10", "TARGET 300", "AUTO"])
   expected: [Power] = [10.5, 11.5, 13, 15, 17.5]
