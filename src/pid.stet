@@ -52,6 +52,11 @@ pub fn Loop.next_power(edit self, gains: Gains, input: Input) -> Power {
   claim (result - input.power).abs() <= old @max_change
   claim @max_change == min(old @max_change + 0.5, 100)
 
+  // The slope gets at least a quarter nearer to the reading's rate, so a still reading has none in
+  // the end.
+  spec rate = 100 * (input.reading - input.last_reading).units
+  claim 4 * (@slope - rate).abs() <= 3 * (old @slope - rate).abs()
+
   // The slope is the reading's and not the error's, so a new target gives it no kick.
   rise = (input.reading - input.last_reading).units * slope_per_unit
   @slope += (rise - @slope) / slope_smoothing
