@@ -59,7 +59,9 @@ pub fn Loop.next_power(edit self, gains: Gains, input: Input) -> Power {
 
   // The slope is the reading's and not the error's, so a new target gives it no kick.
   rise = (input.reading - input.last_reading).units * slope_per_unit
-  @slope += (rise - @slope) / slope_smoothing
+
+  // It's what is left of the gap that's rounded down, so the gap closes altogether.
+  @slope = rise + (@slope - rise) * (slope_smoothing - 1) / slope_smoothing
 
   error = (input.target - input.reading).units
   present = gains.kp.units * error
