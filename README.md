@@ -96,9 +96,10 @@ much hotter before the heater is turned off. These are the peaks for a tuned loo
 | 300 | 20 | 229 | 241 |
 
 ## What's proved
-- Switching between manual and automatic leaves the power exactly as it was. Manual then holds it.
-  Automatic moves it by at most half a point in the first second, one point in the next, and so on,
-  whatever the gains and the target, unless a fault turns it off.
+- No command switches between manual and automatic without leaving the power exactly as it was.
+  Manual then holds it until `POWER` or `TUNE`. Automatic moves it by at most half a point in the
+  first second, one point in the next, and so on, whatever the gains and the target. In either mode a
+  fault turns it off.
 - The rate that `kd` acts on gets at least a quarter nearer to the reading's real rate each second,
   so it comes to nothing while the reading is still. Working out the power from it is only tested.
 - Only `GAINS` and `ACCEPT` change the gains in use, and they're refused during a tuning run. The

@@ -8,6 +8,10 @@ import ./runaway { has_seen_last_reading, is_contained }
 import ./tuner { Proposal }
 import ./units { Reading }
 
+spec fn has_switched(before: Mode, after: Mode) -> Bool {
+  (before is :manual and after is :automatic(_)) or (before is :automatic(_) and after is :manual)
+}
+
 pub fn run(edit bench: Bench, command: Command) -> Text {
   // **No jump.** A switch leaves the power alone, and a new loop begins with its smallest limit.
   // Only time moves a running loop's power, or widens its limit.
@@ -25,6 +29,20 @@ pub fn run(edit bench: Bench, command: Command) -> Text {
       after.max_change == 0.5
     }
   }
+
+  // Whichever command makes the switch, it doesn't move the power.
+  claim if has_switched(old bench.controller.mode, bench.controller.mode) {
+    bench.controller.power == old bench.controller.power
+  }
+
+  // POWER works only in manual, and ABORT only in a run. TUNE leads nowhere but to a run.
+  claim if command is :set_power(power) {
+    succeeds == (old bench.controller.mode is :manual)
+      and (fails or (bench.controller.mode is :manual and bench.controller.power == power))
+  }
+
+  claim if command is :abort { succeeds == (old bench.controller.mode is :tuning(_, _)) }
+  claim if command is :tune and succeeds { bench.controller.mode is :tuning(_, _) }
 
   claim if command is :step(seconds) {
     has_not_jumped(old bench.controller, bench.controller, seconds)
