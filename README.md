@@ -124,10 +124,12 @@ much hotter before the heater is turned off. These are the peaks for a tuned loo
   proposed gains fit their range is checked on every run.
 
 **Where the proofs stop.** They cover a command once it has been parsed, and each simulated second.
-Of the parser, it's proved only that no line but `RESET` is read as a reset. Going back after a run
-is proved of the controller, and that `TUNE`, `ABORT` and `STEP` add nothing to it is tested. The
-temperatures are those of the simulated block. src/health.stet and src/runaway.stet have the
-arguments about a healthy block and a broken sensor.
+The compiler checks that only two short functions reach the controller, `talk.respond` for a command
+and `clock.advance` for time. That they do nothing else to it is only tested. Of the parser, it's
+proved only that no line but `RESET` is read as a reset. Going back after a run is proved of the
+controller, and that `TUNE`, `ABORT` and `STEP` add nothing to it is tested. The temperatures are
+those of the simulated block. src/health.stet and src/runaway.stet have the arguments about a healthy
+block and a broken sensor.
 
 ## What's only tested
 - How soon a stuck or loose sensor or a dead heater is noticed, and the peaks in the table above.

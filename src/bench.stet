@@ -7,6 +7,7 @@ import ./runaway { has_seen_last_reading, is_contained }
 import ./sensor { Sensor }
 import ./units { Degrees, Power, Reading, Target }
 
+// main.stet lists the only two functions that may use this.
 pub shared port Shared = SharedState<Bench>
 
 // The most time that one change may simulate, since other callers wait for it.

@@ -16,7 +16,11 @@ pub fn keep_time(speed: Speed) {
   while tasks.sleep(check_interval) is :woke {
     seconds_due = ((Clock.monotonic() - start) * speed).seconds()
     seconds = Step.of(min(seconds_due - seconds_run, bench.max_step)) else continue
-    shared_state.change(Shared, (state, _) => state.run(seconds))
+    advance(seconds)
     seconds_run += seconds
   }
+}
+
+fn advance(seconds: Step) {
+  shared_state.change(Shared, (state, _) => state.run(seconds))
 }

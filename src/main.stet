@@ -17,6 +17,10 @@ import ./commands
 claim never uses controller.Controller.reset except [commands.run]
 claim never uses commands.run except [talk.respond]
 
+// **No other way in.** The rules are proved of `commands.run` and `Bench.run`. These two functions
+// each hand the bench to one of those, and nothing else can reach it.
+claim never uses Shared except [talk.respond, clock.advance]
+
 data Options is cli.Cli {
   listen: net.Address,  // where clients connect
   speed: clock.Speed = 1,  // simulated seconds for each real one, or 0 to move only by STEP
