@@ -139,6 +139,4 @@ block and a broken sensor.
   it does once a part is mended.
 - That the PID loop reaches its target, and that tuned gains overshoot by at most 5 degrees from cold.
 - The block's curve, the clock, the flags, reading commands and wording replies, the trend, and
-  callers who act at the same time.
-
-`ERR full` is neither proved nor tested.
+  callers who act at the same time or find the server full.

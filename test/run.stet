@@ -7,16 +7,22 @@ import tasks
 import unix
 
 const client_count = 100
+const few_files = 128
 
 fn main() {
   with_server(speed: 0, port => check_largest_requests(port))
   with_server(speed: 1000, port => check_tuning_in_real_time(port))
+  if Process.system() is not :windows {
+    launcher: List<Text> = ["sh", "-c", "ulimit -n {few_files} && exec \"$@\"", "sh"]
+    with_server(speed: 0, launcher, port => check_full_server(port))
+  }
 }
 
-fn with_server<E>(speed: Int, check: fn(net.Port) fails E) {
+fn with_server<E>(speed: Int, launcher: [Text] = [], check: fn(net.Port) fails E) {
   program = Env.get("PROGRAM") else panic("PROGRAM isn't set")
   port = settings.port("PORT") else panic("PORT isn't set")
-  command = exec.any_program(program, ["--listen", "127.0.0.1:{port}", "--speed", "{speed}"])
+  words = launcher + [copy Str(program), "--listen", "127.0.0.1:{port}", "--speed", "{speed}"]
+  command = exec.any_program(words[0], words[1..])
   :started(server) = exec.start(command, exec.Start { output: :pipe, error: :inherit })
     else panic("the server didn't start")
   if Exec.stream(server, :output)?.next() is none { panic("the server didn't start") }
@@ -76,6 +82,27 @@ fn check_tuning_in_real_time(port: net.Port) {
   wait_for_status(client, " mode=auto target=200.00 reading=200.00 ")
   _ = ask(client, "SENSOR loose")
   wait_for_status(client, " power=0.00 tuning=settled fault=no_rise")
+}
+
+fn check_full_server(port: net.Port) {
+  var clients = List<net.Conn>()
+  loop {
+    client = net.connect("127.0.0.1", port)
+    reply = ask(client, "STEP 1")
+    if reply == "ERR full\n" {
+      if client.next() is not none { panic("the connection stayed open") }
+      break
+    }
+
+    clients.push(client)
+    if clients.size == few_files { panic("the server never filled up") }
+  }
+
+  // Everyone who got in is still served, and the refused line wasn't run.
+  if clients.is_empty() { panic("nobody got in") }
+  for client in clients {
+    if not ask(client, "STATUS").starts_with("OK time={clients.size} ") { panic("wrong time") }
+  }
 }
 
 fn wait_for_status(client: net.Conn, wanted: Str) {
