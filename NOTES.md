@@ -8,13 +8,22 @@
   can cool. That would help with a loose sensor, but not with a stuck one.
 - **Does every broken sensor have to turn the heater off?** An open one does, at once. A stuck or
   loose one is taken as broken only once the reading fails to answer the heater, so it goes unnoticed
-  while the power stays within 5 points of what holds its reading.
+  while the power stays within 5 points of what holds its reading. So a loose one can be left at 5%,
+  and one that sticks at 400 can be left at full power, with the block at 420. Noticing those would
+  take a narrower allowance or a limit on temperature, and either can fault a healthy block.
 - **Do "stored gains" have to survive a restart?** Taken as no. They're stored in the running
   controller, and a restart is a new bench: a cold block, the factory gains and no fault.
 - **Does a good tuning run put its gains to use?** The spec says "proposes", so it doesn't. A caller
   has to accept them.
 - **What's a "jump"?** Taken as any change at the moment of the switch, or more than half a point of
   power in the second after it.
+- **Should a moment in manual disturb the loop?** It does, since `AUTO` takes the power that it finds
+  as what the block needs. `MANUAL` and then `AUTO` at full power, on the way from cold to 200, takes
+  the default block to 216, where the tuned loop alone doesn't overshoot. The power doesn't jump. The
+  loop could instead start from the power less what the present error asks for.
+- **Should tuning work through noise?** Taken as no, since the spec lets a run fail. With a noisy
+  sensor about three runs in four end `irregular` at 200, and nearly all at 100 or below. Switching
+  the heater further from the target would let more settle, with larger swings.
 - **Who may call?** The spec names no users, so anyone who can connect may do anything, and all
   callers share one controller.
 
@@ -39,6 +48,7 @@
   refused. The run goes on if its caller leaves.
 - A run that ends without a fault goes back to the mode that it began in. Manual gets its earlier
   power back, and automatic eases in from the power that the loop had accumulated.
+- A run may use all 3,600 seconds of its hour, and times out in the next one.
 - A proposal stays until another run settles, so `ACCEPT` after a failed run takes the earlier one.
 - A heater that's on or off for less than five seconds is chattering, and that swing isn't regular.
 - During a fault, `TUNE`, `AUTO`, `MANUAL` and `POWER` are refused, but the target and the gains can be

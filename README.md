@@ -137,6 +137,7 @@ block and a broken sensor.
   in the time that the watchdog allows.
 - That `no_rise` and `no_fall` never blame power that moved the reading 10 degrees the right way, as
   it does once a part is mended.
-- That the PID loop reaches its target, and that tuned gains overshoot by at most 5 degrees from cold.
+- That the PID loop reaches its target, and that tuned gains overshoot by at most 5 degrees from cold
+  and 0% power.
 - The block's curve, the clock, the flags, reading commands and wording replies, the trend, and
   callers who act at the same time or find the server full.
