@@ -96,7 +96,7 @@ much hotter before the heater is turned off. These are the peaks for a tuned loo
 | 300 | 20 | 229 | 241 |
 
 ## What's proved
-- No command switches between manual and automatic without leaving the power exactly as it was.
+- Any command that switches between manual and automatic leaves the power exactly as it was.
   Manual then holds it until `POWER` or `TUNE`. Automatic moves it by at most half a point in the
   first second, one point in the next, and so on, whatever the gains and the target. In either mode a
   fault turns it off.
@@ -135,8 +135,8 @@ block and a broken sensor.
 - How soon a stuck or loose sensor or a dead heater is noticed, and the peaks in the table above.
 - A tighter limit for a stuck or loose sensor: the block gets no hotter than full power would make it
   in the time that the watchdog allows.
-- That `no_rise` and `no_fall` never blame power that moved the reading 10 degrees the right way, as
-  it does once a part is mended.
+- That `no_rise` and `no_fall` never blame power that moved the reading 10 degrees the right way, even
+  when a part has just been mended.
 - That the PID loop reaches its target, and that tuned gains overshoot by at most 5 degrees from cold
   and 0% power.
 - The block's curve, the clock, the flags, reading commands and wording replies, the trend, and
