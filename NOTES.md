@@ -1,34 +1,12 @@
 # Notes
 
 ## Open questions about the spec
-- **How hot is "running away"?** The spec gives no figure, so rule 4 has the one that the watchdog
-  can keep. It doesn't know its block, and has to wait out the longest delay, so a fast block gets
-  much hotter: with `--lag 60`, holding 200, a loose sensor takes it to about 310. If that's too hot,
-  the controller needs a second check, such as a fault for a reading that falls faster than any block
-  can cool. That would help with a loose sensor, but not with a stuck one.
-- **Does every broken sensor have to turn the heater off?** An open one does, at once. A stuck or
-  loose one is taken as broken only once the reading fails to answer the heater, so it goes unnoticed
-  while the power stays within 5 points of what holds its reading. So a loose one can be left at 5%,
-  and one that sticks at 400 can be left at full power, with the block at 420. Noticing those would
-  take a narrower allowance or a limit on temperature, and either can fault a healthy block.
-- **Do "stored gains" have to survive a restart?** Taken as no. They're stored in the running
-  controller, and a restart is a new bench: a cold block, the factory gains and no fault.
-- **Does a good tuning run put its gains to use?** The spec says "proposes", so it doesn't. A caller
-  has to accept them.
-- **What's a "jump"?** Taken as any change at the moment of the switch, or more than half a point of
-  power in the second after it.
-- **Should a moment in manual disturb the loop?** It does, since `AUTO` takes the power that it finds
-  as what the block needs. `MANUAL` and then `AUTO` at full power, on the way from cold to 200, takes
-  the default block to 216, where the tuned loop alone doesn't overshoot. The power doesn't jump. The
-  loop could instead start from the power less what the present error asks for.
-- **Should tuning work through noise?** Taken as no, since the spec lets a run fail. With a noisy
-  sensor about three runs in four end `irregular` at 200, and nearly all at 100 or below. Switching
-  the heater further from the target would let more settle, with larger swings.
-- **Who may call?** The spec names no users, so anyone who can connect may do anything, and all
-  callers share one controller.
+- **Should a fall that no block could make be a fault?** Yes, by the ticket. It isn't built yet.
+- **Should a moment in manual disturb the loop?** No, by the ticket. It isn't mended yet.
 
 ## Rules that must always hold
-1. Switching between manual and automatic never makes the power jump.
+1. Switching between manual and automatic never makes the power jump. A jump is any change at the
+   moment of the switch, or more than half a point in the second after it.
 2. A tuning run that doesn't settle into regular swings leaves all my stored gains exactly as they
    were, and that includes an earlier run's proposal.
 3. A broken sensor turns the heater off, and it stays off until I reset the fault.
@@ -36,10 +14,19 @@
    a stuck or loose sensor, until I mend it or reset the fault, the block gets at most 12,400 / lag
    degrees hotter than the higher of these: its last reading plus 21 degrees, and where the power
    that was already on its way would take it.
-5. A healthy block never gets a fault, however I drive it.
+5. A healthy block never gets a fault, however I drive it, even with a noisy sensor.
 6. A command that's refused changes nothing.
+7. Only I change my gains, and only I break or mend a part.
 
 ## Other rules
+- Gains live in memory. A restart is a new bench: a cold block, the factory gains and no fault.
+- A run that settles only proposes its gains. They aren't used until `ACCEPT`.
+- Anyone who can connect may do anything.
+- Noise may spoil a tuning run. About three in four end `irregular` at 200, and nearly all at 100 or
+  below.
+- A stuck sensor, or a loose one near the room's temperature, is noticed only once the power is more
+  than 5 points from what holds its reading. So a loose one can be left at 5%, and one that sticks at
+  400 can be left at full power, with the block at 420.
 - The controller starts in manual at 0%, with a target of 20 and gains of 0.5, 0.003 and 0.
 - After a switch to automatic, the power may move 0.5 points in the first second, 1 in the next, 1.5
   in the third, and so on. Repeating `AUTO` or `MANUAL` does nothing. Once the loop has eased in, a
