@@ -193,6 +193,19 @@ test "heating that produces no rise latches a fault before the block runs away" 
   expect bench.block.temperature() == 20
 }
 
+test "a sensor that comes loose on the fastest block turns the heater off within seconds" {
+  var bench = Bench(Block(60, 5))
+  send_all(edit bench, ["TARGET 200", "TUNE", "STEP 3600", "ACCEPT", "AUTO", "STEP 3600"])
+  send_all(edit bench, ["SENSOR loose"])
+  for line in ["STEP 5", "STEP 300"] {
+    status = send(edit bench, line)
+    expect status.ends_with(" power=0.00 tuning=settled fault=fast_fall")
+    expect status.contains(" mode=fault ")
+  }
+
+  expect bench.recent_samples(305).all(sample => sample.block <= 215)
+}
+
 test "a sensor that sticks above the target is noticed too, and again after a reset" {
   var bench = bench_after(["TARGET 200", "AUTO", "STEP 3600", "SENSOR stuck", "TARGET 100"])
   expect send(edit bench, "STEP 120")
