@@ -1,6 +1,7 @@
 import ./block { Delay }
 import ./helpers { Script, send, send_all }
-import ./units { Degrees, Percent, Target }
+import ./protocol { Command }
+import ./units { Degrees, Percent, Power, Target }
 import ./commands
 
 type Breakage = stuck | loose
@@ -95,6 +96,52 @@ test "a loose sensor is noticed on any block and in any mode, with no change of 
   limit = worst_case(bench, delay)
   expect F64(hottest_in(edit bench, 1800)) <= limit
   expect bench.controller.mode is :faulted(_)
+}
+
+table seconds_allowed(whole_degrees: Int) -> Int? {
+  200..=500 => 5
+  100..=199 => 10
+  50..=99   => 30
+  else      => none
+}
+
+// `meanwhile` has the commands for each second. A reset just before leaves no earlier readings.
+test "a loose sensor turns the heater off in time, on any block and whatever is sent" (
+  lag: Lag,
+  delay: Delay,
+  start: Power,
+  is_noisy: Bool,
+  before: Script,
+  is_just_reset: Bool,
+  meanwhile: List<List<Command>>,
+) {
+  var bench = Bench(Block(lag, delay))
+  send_all(edit bench, [if is_noisy { "SENSOR noisy" } else { "SENSOR ok" }])
+  send_all(edit bench, ["POWER {start}", "STEP 3600"])
+  for (command, pause) in before {
+    _ = commands.run(edit bench, command) catch _ {}
+    bench.run(pause)
+  }
+
+  if is_just_reset {
+    send_all(edit bench, ["SENSOR open", "STEP 1", "SENSOR ok", "STEP 1", "RESET"])
+  }
+
+  send_all(edit bench, ["SENSOR loose"])
+  seconds = seconds_allowed(bench.sensor.last.units / 100) else return
+  for second in 0..seconds {
+    if bench.controller.mode is :faulted(_) { break }
+    if meanwhile.get(second) is some(sent) {
+      for command in sent {
+        if command is :set_sensor(_) | :step(_) { continue }
+        _ = commands.run(edit bench, command) catch _ {}
+      }
+    }
+
+    bench.run(1)
+  }
+
+  expect bench.controller.mode is :faulted(_) and bench.controller.power == 0
 }
 
 // README.md has this table.

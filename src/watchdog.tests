@@ -1,6 +1,6 @@
-import ./bench { Bench }
+import ./bench { Bench, Heater }
 import ./block { Block, Delay, Lag }
-import ./helpers { Seconds, send_all }
+import ./helpers { Seconds, send, send_all }
 
 // Returns the first alarm within an hour, and the second at which it came.
 fn first_alarm(reading: Reading, power_at: fn(Int) -> Power) -> (Alarm, Int)? {
@@ -89,6 +89,46 @@ test "no fault blames power that moved the reading ten degrees the right way" (
         send_all(edit bench, ["RESET"])
         history.clear()
       }
+    }
+  }
+}
+
+// ## A fall that no block could make
+
+// How far the last reading is below anything that an earlier one allows. Both may be 4 degrees out,
+// and the fastest block loses a sixtieth of its lead over the room each second.
+fn shortfall(readings: [Reading]) -> F64 {
+  highest = F64(readings.last() else panic("there's a reading")) + 4.0
+  var worst = -500.0, kept = 1.0
+  for earlier in reverse readings[..readings.size - 1] {
+    kept *= 59.0 / 60.0
+    worst = max(worst, 20.0 + (F64(earlier) - 4.0 - 20.0) * kept - highest)
+  }
+
+  worst
+}
+
+type Wired = ok | noisy | stuck | loose
+
+test "fast_fall comes just when the readings since the last reset can't all be true" (
+  lag: Lag,
+  delay: Delay,
+  start: Power,
+  spells: List<(Wired, Heater, Power, Seconds)>,
+) {
+  var bench = Bench(Block(lag, delay))
+  send_all(edit bench, ["POWER {start}", "STEP 3600"])
+  var readings: List<Reading> = [bench.sensor.last]
+  for (sensor, heater, power, seconds) in spells {
+    send_all(edit bench, ["SENSOR {sensor.name}", "HEATER {heater.name}", "POWER {power}"])
+    for _ in 0..seconds {
+      is_fast_fall = send(edit bench, "STEP 1").ends_with(" fault=fast_fall")
+      readings.push(bench.sensor.last)
+
+      // Readings are rounded, which leaves three hundredths of a degree open.
+      gap = shortfall(readings.last_items(600))
+      expect if is_fast_fall { gap > 0.0 } else { gap < 0.03 }
+      if send(edit bench, "RESET").starts_with("OK") { readings.clear() }
     }
   }
 }
