@@ -1,7 +1,6 @@
 # Notes
 
 ## Open questions about the spec
-- **Should a fall that no block could make be a fault?** Yes, by the ticket. It isn't built yet.
 - **Should a moment in manual disturb the loop?** No, by the ticket. It isn't mended yet.
 
 ## Rules that must always hold
@@ -17,6 +16,8 @@
 5. A healthy block never gets a fault, however I drive it, even with a noisy sensor.
 6. A command that's refused changes nothing.
 7. Only I change my gains, and only I break or mend a part.
+8. A sensor that comes loose at a reading of 100 or more turns the heater off within 10 seconds,
+   whatever I send meanwhile, short of changing the sensor.
 
 ## Other rules
 - Gains live in memory. A restart is a new bench: a cold block, the factory gains and no fault.
@@ -46,6 +47,9 @@
   degrees from where the count began or 10 from the furthest that it has gone the wrong way since.
   No command clears that count, apart from the `RESET` of a fault. So a fault can still latch after a
   part is mended, if the count runs out before the reading has had time to answer.
+- `fast_fall` latches once a reading is more than 4.01 degrees below the coolest that the fastest block
+  could be, if each earlier reading since the last `RESET` was at most 4.01 too high. It's given ahead
+  of a `no_rise` or `no_fall` that's due in the same second.
 - `SENSOR` takes effect at the next second's reading, so after `SENSOR ok` a second has to pass before
   an open sensor's fault can be reset.
 - A loose sensor's reading never rises, even if noise had left it below the room's temperature.

@@ -36,12 +36,12 @@ This tunes the loop, and then lets the sensor fall out of the block.
     OK time=1220 mode=auto target=200.00 reading=200.00 power=45.00 tuning=settled fault=none
     > SENSOR loose
     OK time=1220 mode=auto target=200.00 reading=200.00 power=45.00 tuning=settled fault=none
-    > STEP 60
-    OK time=1280 mode=fault target=200.00 reading=43.42 power=0.00 tuning=settled fault=no_rise
+    > STEP 5
+    OK time=1225 mode=fault target=200.00 reading=171.93 power=0.00 tuning=settled fault=fast_fall
     > TREND 2
     OK 2
-    time=1279 target=200.00 reading=44.23 power=0.00 block=238.21
-    time=1280 target=200.00 reading=43.42 power=0.00 block=237.00
+    time=1224 target=200.00 reading=177.17 power=0.00 block=200.00
+    time=1225 target=200.00 reading=171.93 power=0.00 block=200.00
     > AUTO
     ERR faulted
 
@@ -80,20 +80,28 @@ well over the power that holds the reading, and it didn't rise: that takes 32 se
 from cold, and longer at less. `no_fall` is the reverse. A sensor that sticks while the power suits
 its reading looks like a steady block, so it's noticed only once the power moves.
 
-The first 5 points of extra power aren't counted, and they hold the block 20 degrees higher. So a
-loose sensor, which reads 20, is never noticed while the power stays at 5% or less, where the block
-settles at 40 or below. At 6% it takes 50 minutes, and at 10% ten. Nor does a sensor that sticks at
-400 or more give `no_rise`.
+`fast_fall` means that the reading has fallen faster than the fastest block (`--lag 60`) can cool with
+its heater off, even allowing for noise. On every block, a sensor that comes loose gets it within 5
+seconds from a reading of 200 or more, 10 from 100 or more, and 30 from 50 or more. **Below 50 it may
+be left to `no_rise`.** A stuck sensor gets it too if it's mended and drops that fast to the truth.
+After `RESET` only the readings since then count, so a sensor that's still loose, and has cooled to
+below 50 by then, may also be left to `no_rise`.
 
-The controller doesn't know its block and has to wait out the longest delay, so a fast block gets
-much hotter before the heater is turned off. These are the peaks for a tuned loop that's holding 200:
+The first 5 points of extra power aren't counted, and they hold the block 20 degrees higher. So a
+loose sensor that's left to `no_rise` is never noticed while the power stays at 5% or less, where the
+block settles at 40 or below. At 6% it takes 50 minutes, and at 10% ten. Nor does a sensor that sticks
+at 400 or more give `no_rise`.
+
+For `no_rise` the controller has to wait out the longest delay, since it doesn't know its block. So
+with a stuck sensor a fast block gets much hotter before the heater is turned off. These are the peaks
+for a tuned loop that's holding 200:
 
 | `--lag` | `--delay` | The sensor comes loose | It sticks, and the target is raised to 400 |
 |-|-|-|-|
-| 60 | 5 | 311 | 341 |
-| 60 | 20 | 309 | 341 |
-| 180 | 10 | 246 | 263 |
-| 300 | 20 | 229 | 241 |
+| 60 | 5 | 203 | 341 |
+| 60 | 20 | 202 | 341 |
+| 180 | 10 | 202 | 263 |
+| 300 | 20 | 201 | 241 |
 
 ## What's proved
 - Any command that switches between manual and automatic leaves the power exactly as it was.

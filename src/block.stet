@@ -5,15 +5,16 @@ import ./units { Degrees, Power, Reading }
 pub const ambient: Reading = 20
 pub const degrees_per_percent = 4  // so full power holds the block at 420 degrees
 
-pub type Lag = Int where 60 <= it <= 300  // seconds
-pub type Delay = Int where 5 <= it <= 20  // seconds
+pub const min_lag = 60
+pub type Lag = Int where min_lag <= it <= 300  // seconds
+pub type Delay = Int where 5 <= it <= 20       // seconds
 
 pub const default_lag: Lag = 180
 pub const default_delay: Delay = 10
 
 // Finer than a reading, or a slow change would be rounded away each second.
 pub type Microdegrees = Int where 20_000_000 <= it <= 420_000_000
-const microdegrees_per_unit = 10_000
+pub const microdegrees_per_unit = 10_000
 
 pub type Block {
   pub readonly lag: Lag,

@@ -156,6 +156,7 @@ const other_commands: List<Text> = [
 test "only RESET ends a fault, even once its cause is mended" {
   (cause, fault): (List<Str>, Str) = each(
     (["SENSOR open"], "sensor_open"),
+    (["POWER 45", "STEP 600", "SENSOR loose"], "fast_fall"),
     (["HEATER dead", "POWER 100"], "no_rise"),
     (["POWER 45", "STEP 600", "SENSOR stuck", "POWER 0"], "no_fall"),
   )
@@ -179,17 +180,19 @@ test "the target and the gains can be changed during a fault, and a reset keeps 
 
 test "heating that produces no rise latches a fault before the block runs away" {
   var bench = bench_after(["GAINS 3 0.03 20", "TARGET 200", "AUTO", "STEP 3600"])
-  send_all(edit bench, [each("SENSOR stuck", "SENSOR loose", "HEATER dead"), "TARGET 220"])
+  (cause, fault) =
+    each(("SENSOR stuck", "no_rise"), ("SENSOR loose", "fast_fall"), ("HEATER dead", "no_rise"))
+  send_all(edit bench, [cause, "TARGET 220"])
   for _ in 0..90 {
     bench.run(1)
     expect bench.block.temperature() < 270
   }
 
-  expect send(edit bench, "STATUS").ends_with(" power=0.00 tuning=never_run fault=no_rise")
+  expect send(edit bench, "STATUS").ends_with(" power=0.00 tuning=never_run fault={fault}")
 
   // The first reason is kept.
   send_all(edit bench, ["SENSOR open"])
-  expect send(edit bench, "STEP 3600").ends_with(" power=0.00 tuning=never_run fault=no_rise")
+  expect send(edit bench, "STEP 3600").ends_with(" power=0.00 tuning=never_run fault={fault}")
   expect bench.block.temperature() == 20
 }
 
@@ -204,6 +207,31 @@ test "a sensor that comes loose on the fastest block turns the heater off within
   }
 
   expect bench.recent_samples(305).all(sample => sample.block <= 215)
+}
+
+test "the fastest block can cool from its hottest through noise" {
+  var bench = Bench(Block(60, 5))
+  send_all(edit bench, ["POWER 100", "STEP 3600", "SENSOR noisy", "POWER 0"])
+  status = send(edit bench, "STEP 3600")
+  expect status.contains(" mode=manual ") and status.ends_with(" fault=none")
+}
+
+test "a stuck sensor that's mended gets fast_fall if it drops too far" {
+  var bench = bench_after(["POWER 45", "STEP 3600", "SENSOR stuck", "POWER 0"])
+  expect send(edit bench, "STEP 40")
+    .ends_with(" reading=200.00 power=0.00 tuning=never_run fault=none")
+  send_all(edit bench, ["SENSOR ok"])
+  expect send(edit bench, "STEP 1")
+    .ends_with(" reading=171.45 power=0.00 tuning=never_run fault=fast_fall")
+}
+
+test "a reading from before a reset isn't one to fall from" {
+  var bench = bench_after(["POWER 45", "STEP 3600", "SENSOR stuck", "POWER 0"])
+  expect send(edit bench, "STEP 600")
+    .ends_with(" reading=200.00 power=0.00 tuning=never_run fault=no_fall")
+  send_all(edit bench, ["SENSOR ok", "RESET"])
+  expect send(edit bench, "STEP 5")
+    .ends_with(" mode=manual target=20.00 reading=26.54 power=0.00 tuning=never_run fault=none")
 }
 
 test "a sensor that sticks above the target is noticed too, and again after a reset" {
@@ -226,11 +254,12 @@ test "a heater that's mended in time gets no fault while the block climbs back" 
     .ends_with(" mode=auto target=200.00 reading=200.00 power=45.00 tuning=settled fault=none")
 }
 
-test "a mended sensor doesn't have to get back to where it was stuck" {
-  (wrong_way, right_way) = each(("POWER 0", "POWER 100"), ("POWER 90", "POWER 0"))
+test "a mended sensor doesn't have to get back to where it was stuck, but mustn't drop far" {
+  (wrong_way, right_way, fault) =
+    each(("POWER 0", "POWER 100", "fast_fall"), ("POWER 90", "POWER 0", "none"))
   var bench = bench_after(["POWER 45", "STEP 3600", "SENSOR stuck", wrong_way, "STEP 70"])
   send_all(edit bench, [right_way, "STEP 1", "SENSOR ok"])
-  expect send(edit bench, "STEP 3600").ends_with(" fault=none")
+  expect send(edit bench, "STEP 3600").ends_with(" fault={fault}")
 }
 
 // A machine's own program sends the same lines over and over. Each of these keeps full power on.

@@ -5,7 +5,7 @@ import ./units { Power, Reading, Target }
 import ./watchdog { Watchdog }
 
 pub type Mode = manual | automatic(Loop) | tuning(Run, Resume) | faulted(Fault)
-pub type Fault = sensor_open | no_rise | no_fall
+pub type Fault = sensor_open | fast_fall | no_rise | no_fall
 
 // Where the controller goes back to when a tuning run ends.
 pub data Resume { is_automatic: Bool, power: Power }
@@ -182,6 +182,7 @@ pub fn Controller.accept_proposal(edit self) {
 fn Controller.find_fault(edit self, measured: Reading?) -> Fault? {
   reading = measured else return :sensor_open
   match try @watchdog.observe(@power, reading) {
+    :fast_fall => :fast_fall
     :no_rise => :no_rise
     :no_fall => :no_fall
   }
@@ -204,7 +205,9 @@ pub fn Controller.reset(edit self) {
 pub spec fn Controller.has_watched(self, before: Controller, measured: Reading?) -> Bool {
   if before.mode is :faulted(fault) { return @mode == :faulted(fault) }
   reading = measured else return @mode is :faulted(:sensor_open)
-  if before.watchdog.heating_after(before.power, reading) > 300_000 {
+  if before.watchdog.is_too_low(reading) {
+    @mode is :faulted(:fast_fall)
+  } else if before.watchdog.heating_after(before.power, reading) > 300_000 {
     @mode is :faulted(:no_rise)
   } else if before.watchdog.cooling_after(before.power, reading) > 300_000 {
     @mode is :faulted(:no_fall)
@@ -229,6 +232,7 @@ pub fn Controller.sample(edit self, measured: Reading?) {
   }
 
   // **No rise.** The watchdog counts every second, in every mode, up to 3,000 percent-seconds.
+  // A reading that's too low is a fault at once.
   claim @has_watched(old self, measured)
 
   // A run is called settled only if its own latest swings were regular.

@@ -3,6 +3,9 @@
 // Power that the watchdog counts as unanswered has gone somewhere. Either it's still on its way, or
 // it has moved the block by less than the reading shows through its noise. The first is at most
 // 2,000 percent-seconds and the second about 750, so the count never reaches 3,000.
+//
+// The watchdog's floor starts at or under the block, and cools at least as fast. Only a reading
+// less its largest error can lift it, so it stays under the block, and no true reading is too low.
 import ./bench { Bench }
 import ./block { Block }
 import ./units { Power, Reading }
@@ -31,14 +34,16 @@ spec fn heat_above(block: Block, start: Int) -> Int {
   block.lag * (block.microdegrees - start) + block.power_in_transit() * microdegrees_per_power_unit
 }
 
-// Whether the block accounts for all that the watchdog has counted.
+// Whether the block accounts for all that the watchdog has counted, and is at or above its floor.
 spec fn explains(block: Block, watchdog: Watchdog) -> Bool {
   heating = watchdog.heating
   cooling = watchdog.cooling  // Its start is negated.
   put_in = heat_above(block, heating.start.units * 10_000 - reading_error)
   held_back = 10_000 * block.in_transit.size * microdegrees_per_power_unit
     - heat_above(block, -cooling.start.units * 10_000 + reading_error)
-  (heating.unanswered == 0 or heating.unanswered.units * microdegrees_per_power_unit <= put_in)
+  watchdog.floor <= block.microdegrees
+    and (heating.unanswered == 0
+      or heating.unanswered.units * microdegrees_per_power_unit <= put_in)
     and (cooling.unanswered == 0
       or cooling.unanswered.units * microdegrees_per_power_unit <= held_back)
 }
@@ -69,6 +74,7 @@ proof fn stays_explained(
   require explains(before, watchdog), after.follows(before, power)
   require (reading.units * 10_000 - after.microdegrees).abs() <= reading_error
 
+  claim not watchdog.is_too_low(reading)
   claim watchdog.heating_after(power, reading) <= 300_000
   claim watchdog.cooling_after(power, reading) <= 300_000
   claim if next.follows(watchdog, power, reading) { explains(after, next) }

@@ -147,13 +147,13 @@ test "a loose sensor turns the heater off in time, on any block and whatever is 
 // README.md has this table.
 test "how hot a broken sensor lets a tuned block get from 200" {
   (lag, delay, loose, stuck): (Lag, Delay, Int, Int) =
-    each((60, 5, 311, 341), (60, 20, 309, 341), (180, 10, 246, 263), (300, 20, 229, 241))
-  (lines, expected): (List<Str>, Int) =
-    each((["SENSOR loose"], loose), (["SENSOR stuck", "TARGET 400"], stuck))
+    each((60, 5, 203, 341), (60, 20, 202, 341), (180, 10, 202, 263), (300, 20, 201, 241))
+  (lines, expected, fault): (List<Str>, Int, Str) =
+    each((["SENSOR loose"], loose, "fast_fall"), (["SENSOR stuck", "TARGET 400"], stuck, "no_rise"))
   var bench = tuned_and_holding(lag, delay, 200)
   send_all(edit bench, lines)
   expect (hottest_in(edit bench, 600) - Degrees(expected)).abs() <= 0.5
-  expect bench.controller.mode is :faulted(:no_rise)
+  expect send(edit bench, "STATUS").ends_with(" fault={fault}")
 }
 
 test "at 5% or less a loose sensor goes unnoticed, and the block stays at or under 40 degrees" {

@@ -1,9 +1,9 @@
-// Notices when the reading stops answering the heater.
+// Notices when the reading stops answering the heater, or falls faster than a block can cool.
 //
 // The block's rating says what power holds it at a given reading. More than that has to make the
 // reading rise, and less has to make it fall. The watchdog adds up the difference, and doesn't time
 // a spell of full power, so it also works at part power and can't be put off by short pauses.
-import ./block
+import ./block { microdegrees_per_unit }
 import ./units { Degrees, Percent, Power, Reading }
 
 const allowance: Percent = 5  // A difference this small isn't counted.
@@ -16,9 +16,28 @@ const noise_spread: Degrees = 8
 // block by 13 degrees, which is more than `answer` plus the sensor's noise.
 const max_unanswered: Percent = 3_000
 
-pub type Alarm = no_rise | no_fall
+// How far a true reading can be from the block, by noise and rounding.
+const max_error: Degrees = 4.01
 
-pub type Watchdog { pub readonly heating: Tally = Tally {}, pub readonly cooling: Tally = Tally {} }
+// In microdegrees, so that it rounds just as the block does.
+type Floor = Int where 20_000_000 <= it <= 500_000_000
+const room: Floor = block.ambient.units * microdegrees_per_unit
+
+pub type Alarm = fast_fall | no_rise | no_fall
+
+pub type Watchdog {
+  pub readonly heating: Tally = Tally {},
+  pub readonly cooling: Tally = Tally {},
+  pub readonly floor: Floor = room,  // the coolest that any block could be, after these readings
+}
+
+// Where the fastest block is a second later with its heater off, in microdegrees.
+pub spec fn cooled(start: Int) -> Int { start - (start - 20_000_000) / 60 }
+
+// Whether no block could give this reading a second later, even through noise.
+pub spec fn Watchdog.is_too_low(self, reading: Reading) -> Bool {
+  reading.units * 10_000 + 4_010_000 < cooled(@floor)
+}
 
 // How far the power is above what holds the reading, in hundredths of a percent.
 spec fn surplus(power: Power, reading: Reading) -> Int { power.units - (reading.units - 2000) / 4 }
@@ -41,6 +60,7 @@ spec fn Tally.follows(self, before: Tally, push: Int, position: Int) -> Bool {
 pub spec fn Watchdog.follows(self, before: Watchdog, power: Power, reading: Reading) -> Bool {
   @heating.follows(before.heating, surplus(power, reading), reading.units)
     and @cooling.follows(before.cooling, -surplus(power, reading), -reading.units)
+    and @floor == max(cooled(before.floor), reading.units * 10_000 - 4_010_000)
 }
 
 pub spec fn Watchdog.heating_after(self, power: Power, reading: Reading) -> Int {
@@ -55,9 +75,14 @@ pub fn Watchdog.new() -> Watchdog { Watchdog {} }
 
 // Takes the power of the last second, and the reading at its end.
 pub fn Watchdog.observe(edit self, power: Power, reading: Reading) -> Alarm? {
+  @floor -= (@floor - room) / block.min_lag
+  has_fallen_fast = (reading + max_error).units * microdegrees_per_unit < @floor
+  @floor = max(@floor, (reading - max_error).units * microdegrees_per_unit)
+
   holding_power = Percent.units((reading - block.ambient).units / block.degrees_per_percent)
   has_not_risen = @heating.add(power - holding_power, reading)
   has_not_fallen = @cooling.add(holding_power - power, -reading)
+  if has_fallen_fast { return :fast_fall }
   if has_not_risen { :no_rise } else if has_not_fallen { :no_fall } else { none }
 }
 

@@ -85,7 +85,10 @@ test "no fault blames power that moved the reading ten degrees the right way" (
       bench.run(1)
       history.push(Second { power: given, reading: bench.sensor.last })
       if bench.controller.mode is :faulted(fault) {
-        expect largest_answer(history, if fault is :no_rise { 1 } else { -1 }) < 10
+        if fault is not :fast_fall {
+          expect largest_answer(history, if fault is :no_rise { 1 } else { -1 }) < 10
+        }
+
         send_all(edit bench, ["RESET"])
         history.clear()
       }
@@ -106,6 +109,25 @@ fn shortfall(readings: [Reading]) -> F64 {
   }
 
   worst
+}
+
+test "fast_fall is given when another alarm is due in the same second" {
+  (power, seconds, other): (Power, Int, Alarm) = each((100, 34, :no_rise), (0, 1200, :no_fall))
+  var watchdog = Watchdog()
+  for _ in 0..seconds { expect watchdog.observe(power, 50) is none }
+
+  // This second neither answers the count nor adds to it.
+  (idle, top, bottom): (Power, Reading, Reading) = if other is :no_rise {
+    (12.5, 50, 41)
+  } else {
+    (4.75, 59, 50)
+  }
+
+  expect watchdog.observe(idle, top) is none
+
+  var unaware = Watchdog { ..watchdog, floor: room }
+  expect unaware.observe(power, bottom) == other
+  expect watchdog.observe(power, bottom) == :fast_fall
 }
 
 type Wired = ok | noisy | stuck | loose

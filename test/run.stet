@@ -81,7 +81,7 @@ fn check_tuning_in_real_time(port: net.Port) {
 
   wait_for_status(client, " mode=auto target=200.00 reading=200.00 ")
   _ = ask(client, "SENSOR loose")
-  wait_for_status(client, " power=0.00 tuning=settled fault=no_rise")
+  wait_for_status(client, " power=0.00 tuning=settled fault=fast_fall")
 }
 
 fn check_full_server(port: net.Port) {
