@@ -117,8 +117,13 @@ for a tuned loop that's holding 200:
   power, and automatic eases in from the power that the loop had accumulated.
 - A missing reading is a fault at once. During any fault the block is given no power. No command
   but `RESET` ends a fault, and nor does time. A reset needs a reading, and doesn't restart the heater.
-- `no_rise` and `no_fall` latch exactly when their count passes 3,000 percent-seconds, in any mode.
-  Until then no command changes the count, so repeating one doesn't put off the fault.
+- `fast_fall` latches exactly when a reading is too far under the watchdog's running figure for the
+  coolest that a block could be. Otherwise `no_rise` and `no_fall` latch exactly when their count
+  passes 3,000 percent-seconds. Both hold in any mode. Until there's a fault no command changes the
+  figure or the count, so repeating one doesn't put off the fault.
+- A loose sensor leads to a fault, with the heater off, within 5 seconds from a reading of 200 or more,
+  10 from 100 or more, and 30 from 50 or more. That holds on every block, whatever callers do short of
+  changing the sensor. Resetting a fault starts the time again, from the reading at the reset.
 - A stuck or loose sensor can't let the block run away, whatever callers do short of changing the
   sensor or resetting the fault. Take the last reading plus 21 degrees, or where the power already on
   its way would take the block, whichever is higher. The block gets at most 12,400 / lag degrees
@@ -136,11 +141,13 @@ The compiler checks that only two short functions reach the controller, `talk.re
 and `clock.advance` for time. That they do nothing else to it is only tested. Of the parser, it's
 proved only that no line but `RESET` is read as a reset. Going back after a run is proved of the
 controller, and that `TUNE`, `ABORT` and `STEP` add nothing to it is tested. The temperatures are
-those of the simulated block. src/health.stet and src/runaway.stet have the arguments about a healthy
-block and a broken sensor.
+those of the simulated block. src/health.stet, src/runaway.stet and src/deadline.stet have the arguments
+about a healthy block, a broken sensor and how soon a loose one is noticed.
 
 ## What's only tested
-- How soon a stuck or loose sensor or a dead heater is noticed, and the peaks in the table above.
+- How soon a stuck sensor, a loose one below 50 or a dead heater is noticed, and the peaks in the
+  table above.
+- That `fast_fall` agrees with comparing every pair of readings since the last `RESET`.
 - A tighter limit for a stuck or loose sensor: the block gets no hotter than full power would make it
   in the time that the watchdog allows.
 - That `no_rise` and `no_fall` never blame power that moved the reading 10 degrees the right way, even

@@ -2,6 +2,7 @@
 import shared_state { Queue, SharedState, Visitor }
 import ./block { Block }
 import ./controller { Controller }
+import ./deadline { is_due }
 import ./health { is_healthy }
 import ./runaway { has_seen_last_reading, is_contained }
 import ./sensor { Sensor }
@@ -81,6 +82,12 @@ pub fn Bench.run(edit self, seconds: Step) {
     if is_contained(old self, level) { is_contained(self, level) }
   }
 
+  // **Loose sensor.** deadline.stet says how soon a fault is due.
+  claim @time == old @time + seconds
+  claim every time: Int {
+    if is_due(old self, time) { is_due(self, time) }
+  }
+
   for done in 0..seconds {
     invariant has_not_jumped(old @controller, @controller, done)
 
@@ -92,6 +99,12 @@ pub fn Bench.run(edit self, seconds: Step) {
     } by {
       runaway.stays_contained(before, self, level)
     }
+
+    prove every time: Int {
+      if is_due(before, time) { is_due(self, time) }
+    } by {
+      deadline.stays_due(before, self, time)
+    }
   }
 }
 
@@ -101,7 +114,8 @@ pub spec fn Bench.power_given(self) -> Power {
 
 // Whether this is the bench a second later, as far as the watchdog is concerned.
 pub spec fn Bench.follows(self, before: Bench) -> Bool {
-  @block.follows(before.block, before.power_given())
+  @time == before.time + 1
+    and @block.follows(before.block, before.power_given())
     and @heater == before.heater
     and @sensor.follows(before.sensor, @block.temperature())
     and @controller.has_watched(

@@ -1,6 +1,7 @@
 // Carries out a command on the bench, and words the reply.
 import ./bench { Bench, Sample, has_not_jumped }
 import ./controller { Mode, Refusal }
+import ./deadline { is_due }
 import ./health { has_working_parts, is_healthy }
 import ./pid { Gains }
 import ./protocol { Command }
@@ -118,6 +119,13 @@ pub fn run(edit bench: Bench, command: Command) -> Text {
   claim if bench.sensor.condition is :stuck | :loose and (command is not :reset or fails) {
     every level: Int {
       if is_contained(old bench, level) { is_contained(bench, level) }
+    }
+  }
+
+  // **Loose sensor.** No command puts off its fault, short of changing the sensor or a reset.
+  claim if bench.sensor.condition is :loose and (command is not :reset or fails) {
+    every time: Int {
+      if is_due(old bench, time) { is_due(bench, time) }
     }
   }
 

@@ -22,13 +22,16 @@ pub type Sensor {
 // The seed is fixed, so the same commands always give the same readings.
 pub fn Sensor.new() -> Sensor { Sensor { noise: random.new(1) } }
 
+// What a loose sensor reads a second later, in hundredths of a degree.
+pub spec fn loosened(reading: Int) -> Int { reading - (max(reading - 2000, 0) + 29) / 30 }
+
 // Whether this is the sensor a second later, in a block that's at `truth`.
 pub spec fn Sensor.follows(self, before: Sensor, truth: Degrees) -> Bool {
   @condition == before.condition and match @condition {
     :ok => @last == truth
     :noisy => (@last - truth).abs() <= 4
     :open | :stuck => @last == before.last
-    :loose => @last <= before.last
+    :loose => @last.units == loosened(before.last.units)
   }
 }
 
