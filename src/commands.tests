@@ -124,6 +124,19 @@ test "a new target moves the power at once only when the loop has eased in" {
   expect bench.controller.power == power
 }
 
+// ## Taking over
+
+// This leaves the block cold and in manual.
+const tune_at_200: List<Text> = ["TARGET 200", "TUNE", "STEP 3600", "ACCEPT"]
+
+test "taking over from a warm-up by hand doesn't overshoot" {
+  var bench = bench_after(tune_at_200 + ["POWER 100", "STEP 60"])
+  expect send(edit bench, "AUTO").contains(" mode=auto target=200.00 reading=117.25 power=100.00 ")
+  bench.run(900)
+  expect (bench.sensor.last - 200).abs() <= 0.1
+  expect bench.recent_samples(900).map(sample => sample.block).max() is some(peak) and peak <= 205
+}
+
 // ## Faults
 
 test "a broken wire turns the heater off until it's mended and the fault is reset" {
