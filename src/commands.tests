@@ -137,6 +137,57 @@ test "taking over from a warm-up by hand doesn't overshoot" {
   expect bench.recent_samples(900).map(sample => sample.block).max() is some(peak) and peak <= 205
 }
 
+type EarlyReading = Degrees where 20 <= it <= 150
+
+// A spell with no power given is one in automatic.
+test "however the default block was warmed, taking over by 150 peaks at 205 or below" (
+  spells: List<(Power?, Seconds)>,
+  reading: EarlyReading,
+) {
+  var bench = bench_after(tune_at_200)
+  for (power, seconds) in spells + [(100, 120)] {
+    send_all(edit bench, if power is some(given) { ["MANUAL", "POWER {given}"] } else { ["AUTO"] })
+    for _ in 0..seconds {
+      var next = copy bench
+      next.run(1)
+      if next.sensor.last > reading {
+        send_all(edit bench, ["MANUAL", "AUTO", "STEP 900"])
+        expect bench.recent_samples(900).all(sample => sample.block <= 205)
+        expect (bench.sensor.last - 200).abs() <= 0.1
+        return
+      }
+
+      bench = next
+    }
+  }
+
+  panic("full power gets past 150 in two minutes")
+}
+
+// It's in time if the manual power wouldn't reach the target within the delay, and the 20 seconds
+// that easing in takes to cross the power's range.
+test "on any block, a takeover that's in time goes at most 5 degrees past the target, either way" (
+  lag: Lag,
+  delay: Delay,
+  target: UsefulTarget,
+  start: Power,
+  power: Power,
+  seconds: Seconds,
+) {
+  var bench = Bench(Block(lag, delay))
+  send_all(edit bench, ["TARGET {target}", "TUNE", "STEP 3600", "ACCEPT"])
+  send_all(edit bench, ["POWER {start}", "STEP 3600"])
+  direction = if bench.block.temperature() < target { 1 } else { -1 }
+  send_all(edit bench, ["POWER {power}", "STEP {seconds}"])
+
+  var left_alone = copy bench
+  left_alone.run(delay + 20)
+  if (left_alone.block.temperature() - target) * direction >= 0 { return }
+
+  send_all(edit bench, ["AUTO", "STEP 1800"])
+  for sample in bench.recent_samples(1800) { expect (sample.block - target) * direction <= 5 }
+}
+
 // ## Faults
 
 test "a broken wire turns the heater off until it's mended and the fault is reset" {
