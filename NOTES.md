@@ -1,7 +1,9 @@
 # Notes
 
 ## Open questions about the spec
-- **Should a moment in manual disturb the loop?** No, by the ticket. It isn't mended yet.
+- **Should a late takeover be allowed to cut the power faster?** Taken as no, since easing in is to
+  stay as it is. So on a fast block `AUTO` from full power still overshoots: with `--lag 60 --delay 20`,
+  taking over at 100 peaks at 227. README.md has the table.
 
 ## Rules that must always hold
 1. Switching between manual and automatic never makes the power jump. A jump is any change at the
@@ -32,6 +34,8 @@
 - After a switch to automatic, the power may move 0.5 points in the first second, 1 in the next, 1.5
   in the third, and so on. Repeating `AUTO` or `MANUAL` does nothing. Once the loop has eased in, a
   new target or new gains may move the power at once.
+- On the default block, tuned at 200, `AUTO` at any reading up to 150 on the way from cold peaks at
+  205 or below. `AUTO` goes by the target and the gains that are set when it's sent.
 - During a tuning run, `TUNE`, `AUTO`, `MANUAL`, `POWER`, `TARGET`, `ACCEPT` and setting the gains are
   refused. The run goes on if its caller leaves.
 - A run that ends without a fault goes back to the mode that it began in. Manual gets its earlier

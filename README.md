@@ -75,6 +75,23 @@ A refusal is `ERR` and one of `bad_argument`, `not_manual`, `tuning`, `not_tunin
 then proposes gains by the Tyreus-Luyben rule. Otherwise `tuning` ends as `irregular` (20 swings),
 `timed_out` (an hour), `aborted` or `faulted`. For an irregular run, try `SENSOR noisy` at `TARGET 50`.
 
+**Taking over.** If the manual power is driving the block toward the target, `AUTO` starts the loop as
+if it had been holding the present reading, so the extra push doesn't come out later as overshoot.
+That goes for cooling down too. With a `ki` of 0 it keeps the whole manual power, since nothing could
+build it up again.
+
+**A takeover is too late** once the manual power would reach the target within the block's delay plus
+about 20 seconds. Power that's on its way still arrives, and easing in takes 20 seconds to get from
+100% to 0%. Any earlier, a tuned loop goes at most 5 degrees past the target. These are the peaks when
+one that's tuned at 200 takes over from full power, on the way from cold:
+
+| `--lag` | `--delay` | At a reading of 50 | 100 | 150 | 190 |
+|-|-|-|-|-|-|
+| 60 | 5 | 200 | 200 | 211 | 239 |
+| 60 | 20 | 200 | 227 | 255 | 277 |
+| 180 | 10 | 200 | 200 | 201 | 215 |
+| 300 | 20 | 200 | 200 | 201 | 212 |
+
 **Faults.** `sensor_open` means that there's no reading. `no_rise` means that the heater was given
 well over the power that holds the reading, and it didn't rise: that takes 32 seconds at full power
 from cold, and longer at less. `no_fall` is the reverse. A sensor that sticks while the power suits
@@ -108,6 +125,9 @@ for a tuned loop that's holding 200:
   Manual then holds it until `POWER` or `TUNE`. Automatic moves it by at most half a point in the
   first second, one point in the next, and so on, whatever the gains and the target. In either mode a
   fault turns it off.
+- Unless `ki` is 0, `AUTO` from below the target starts with no more accumulated power than holds the
+  reading, and from above it with no less. At the target, or at just the power that holds the reading,
+  it starts with the manual power. The peaks that follow are only tested.
 - The rate that `kd` acts on gets at least a quarter nearer to the reading's real rate each second,
   so it comes to nothing while the reading is still. Working out the power from it is only tested.
 - Only `GAINS` and `ACCEPT` change the gains in use, and they're refused during a tuning run. The
@@ -146,13 +166,13 @@ about a healthy block, a broken sensor and how soon a loose one is noticed.
 
 ## What's only tested
 - How soon a stuck sensor, a loose one below 50 or a dead heater is noticed, and the peaks in the
-  table above.
+  tables above.
 - That `fast_fall` agrees with comparing every pair of readings since the last `RESET`.
 - A tighter limit for a stuck or loose sensor: the block gets no hotter than full power would make it
   in the time that the watchdog allows.
 - That `no_rise` and `no_fall` never blame power that moved the reading 10 degrees the right way, even
   when a part has just been mended.
 - That the PID loop reaches its target, and that tuned gains overshoot by at most 5 degrees from cold
-  and 0% power.
+  and 0% power, or after a takeover that's in time.
 - The block's curve, the clock, the flags, reading commands and wording replies, the trend, and
   callers who act at the same time or find the server full.

@@ -1,9 +1,14 @@
 // The simulated heater block. Power reaches it after a delay, and it then approaches the
 // temperature for that power along an exponential curve, whose time constant is the lag.
-import ./units { Degrees, Power, Reading }
+import ./units { Degrees, Percent, Power, Reading }
 
 pub const ambient: Reading = 20
-pub const degrees_per_percent = 4  // so full power holds the block at 420 degrees
+const degrees_per_percent = 4  // so full power holds the block at 420 degrees
+
+// By the rating that all blocks share. Noise can take it just outside the heater's range.
+pub fn holding_power(reading: Reading) -> Percent {
+  Percent.units((reading - ambient).units / degrees_per_percent)
+}
 
 pub const min_lag = 60
 pub type Lag = Int where min_lag <= it <= 300  // seconds

@@ -137,6 +137,53 @@ test "taking over from a warm-up by hand doesn't overshoot" {
   expect bench.recent_samples(900).map(sample => sample.block).max() is some(peak) and peak <= 205
 }
 
+test "a block that manual holds at its target stays there, and takes a small correction" {
+  var bench = bench_after(tune_at_200 + ["POWER 45", "STEP 3600", "AUTO", "STEP 600"])
+  for sample in bench.recent_samples(600) { expect (sample.block - 200).abs() <= 0.1 }
+
+  send_all(edit bench, ["MANUAL", "TARGET 210", "AUTO", "STEP 300"])
+  expect (bench.sensor.last - 210).abs() <= 1
+}
+
+// Four degrees of noise are worth one point of accumulated power, and kd answers them too.
+test "a noisy reading at the takeover moves a held block by under a degree" (seconds: Seconds) {
+  var bench = bench_after(tune_at_200 + ["POWER 45", "STEP 3600", "SENSOR noisy"])
+  send_all(edit bench, ["STEP {seconds}", "AUTO", "SENSOR ok", "STEP 600"])
+  for sample in bench.recent_samples(600) { expect (sample.block - 200).abs() < 1 }
+}
+
+test "the factory gains don't overshoot after a takeover either" {
+  var bench =
+    bench_after(["TARGET 200", "POWER 100", "STEP {each(1, 60, 80)}", "AUTO", "STEP 3600"])
+  expect bench.recent_samples(3600).all(sample => sample.block <= 205)
+  expect bench.sensor.last == 200
+}
+
+test "with no ki, the loop keeps the manual power that would reach the target" {
+  var bench = bench_after(["GAINS 1 0 0", "TARGET 200", "POWER 45", "AUTO", "STEP 3600"])
+  expect (bench.sensor.last - 200).abs() <= 0.1
+}
+
+// README.md has this table.
+test "how hot a tuned block gets after a takeover from full power" {
+  (lag, delay, peaks): (Lag, Delay, List<Int>) = each(
+    (60, 5, [200, 200, 211, 239]),
+    (60, 20, [200, 227, 255, 277]),
+    (180, 10, [200, 200, 201, 215]),
+    (300, 20, [200, 200, 201, 212]),
+  )
+  readings: [Degrees] = [50, 100, 150, 190]
+  for index, reading in readings {
+    var bench = Bench(Block(lag, delay))
+    send_all(edit bench, tune_at_200 + ["POWER 100"])
+    while bench.sensor.last < reading { bench.run(1) }
+
+    send_all(edit bench, ["AUTO", "STEP 3600"])
+    peak = bench.recent_samples(3600).map(sample => sample.block).max() else panic("it has run")
+    expect (peak - Degrees(peaks[index])).abs() <= 0.5
+  }
+}
+
 type EarlyReading = Degrees where 20 <= it <= 150
 
 // A spell with no power given is one in automatic.

@@ -120,10 +120,17 @@ pub fn Controller.switch_to_automatic(edit self) {
   // **No jump.** The power stays where it is, and `sample` then keeps within `max_change`.
   claim @power == old @power
   claim succeeds == (old @mode is :manual | :automatic(_))
-  claim if old @mode is :manual { @mode is :automatic(started) and started == Loop(@power) }
+  claim if old @mode is :manual {
+    @mode is :automatic(started)
+      and @reading is some(seen)
+      and started == Loop.taking_over(@gains, @target, seen, @power)
+  }
 
   @check_ready()
-  if @mode is :manual { @mode = :automatic(Loop(@power)) }
+  reading = @reading else panic("with no reading there's a fault")
+  if @mode is :manual {
+    @mode = :automatic(Loop.taking_over(@gains, @target, reading, @power))
+  }
 }
 
 // ## Tuning

@@ -1,4 +1,5 @@
 // The PID loop, which sets power from the present, accumulated and changing error.
+import ./block
 import ./units { Percent, Power, Reading, Target }
 
 pub type GainValue = Decimal(4)
@@ -36,6 +37,26 @@ pub fn Loop.new(power: Power) -> Loop {
   claim result.resting_power() == power and result.max_change == 0.5
 
   Loop { accumulated: power.units * term_per_unit }
+}
+
+// Starts from a manual power. If that's driving the block toward the target, only the part that
+// holds the reading counts as accumulated. The error asks for the rest, and lets go of it in time.
+pub fn Loop.taking_over(gains: Gains, target: Target, reading: Reading, power: Power) -> Loop {
+  claim result.max_change == 0.5
+
+  // **No overshoot.** The loop has no more stored up toward the target than holds the block still.
+  spec resting = result.resting_power()
+  spec level = 2000 + 4 * resting.units  // what that power would hold, in hundredths of a degree
+  claim if gains.ki > 0 and reading < target { level <= max(reading.units, 2000) }
+  claim if gains.ki > 0 and reading > target { level > min(reading.units, 42_000) - 4 }
+
+  // A block that's at its target, or that manual is holding still, keeps its power.
+  claim if reading == target or reading.units == 2000 + 4 * power.units { resting == power }
+
+  // With no ki, nothing would build the accumulated power up again as the block got there.
+  if gains.ki == 0 or reading == target { return Loop(power) }
+  holding = block.holding_power(reading).clamp(0, 100)
+  Loop(if reading < target { min(power, holding) } else { max(power, holding) })
 }
 
 // The power that the loop would ask for if there were no error.

@@ -79,7 +79,7 @@ pub fn Watchdog.observe(edit self, power: Power, reading: Reading) -> Alarm? {
   has_fallen_fast = (reading + max_error).units * microdegrees_per_unit < @floor
   @floor = max(@floor, (reading - max_error).units * microdegrees_per_unit)
 
-  holding_power = Percent.units((reading - block.ambient).units / block.degrees_per_percent)
+  holding_power = block.holding_power(reading)
   has_not_risen = @heating.add(power - holding_power, reading)
   has_not_fallen = @cooling.add(holding_power - power, -reading)
   if has_fallen_fast { return :fast_fall }
