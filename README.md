@@ -158,7 +158,9 @@ for a tuned loop that's holding 200:
 
 **Where the proofs stop.** They cover a command once it has been parsed, and each simulated second.
 The compiler checks that only two short functions reach the controller, `talk.respond` for a command
-and `clock.advance` for time. That they do nothing else to it is only tested. Of the parser, it's
+and `clock.advance` for time. It's proved that they do nothing to it but run the caller's latest line,
+or the seconds that are passed, and that a line that's refused or can't be parsed changes nothing. How
+many seconds the clock passes, and that a line isn't run twice, are only tested. Of the parser, it's
 proved only that no line but `RESET` is read as a reset. Going back after a run is proved of the
 controller, and that `TUNE`, `ABORT` and `STEP` add nothing to it is tested. The temperatures are
 those of the simulated block. src/health.stet, src/runaway.stet and src/deadline.stet have the arguments

@@ -1,7 +1,7 @@
 // Keeps the bench's simulated time moving with real time.
 import shared_state
 import tasks
-import ./bench { Shared, Step }
+import ./bench { Bench, Shared, Step }
 
 // Simulated seconds for each real second. At 0, only the STEP command moves time.
 pub type Speed = Int where 0 <= it <= 1_000
@@ -22,5 +22,14 @@ pub fn keep_time(speed: Speed) {
 }
 
 fn advance(seconds: Step) {
-  shared_state.change(Shared, (state, _) => state.run(seconds))
+  // **Only time.** There's one change, and `Bench.run` is all that happens in it.
+  claim shared_state.change.calls.size == 1
+
+  shared_state.change(Shared, (state, _) => {
+    claim Bench.run.calls.size == 1
+    claim before Bench.run(given, passed) { identical(given, old state) and passed == seconds }
+    claim every Bench.run(left, _) returned _ { identical(left, state) }
+
+    state.run(seconds)
+  })
 }

@@ -4,6 +4,7 @@ must only panic explicitly
 
 import cli
 import net
+import shared_state
 import tasks
 import server/listener
 import ./bench { Bench, Shared }
@@ -18,8 +19,11 @@ claim never uses controller.Controller.reset except [commands.run]
 claim never uses commands.run except [talk.respond]
 
 // **No other way in.** The rules are proved of `commands.run` and `Bench.run`. These two functions
-// each hand the bench to one of those, and nothing else can reach it.
+// each claim to hand the bench to one of those and do no more, and nothing else can reach it.
 claim never uses Shared except [talk.respond, clock.advance]
+claim never uses shared_state.change_with except [shared_state.change]
+claim never uses talk.respond except [talk.handle_connection]
+claim never uses clock.advance except [clock.keep_time]
 
 data Options is cli.Cli {
   listen: net.Address,  // where clients connect

@@ -18,6 +18,9 @@ pub const options: listener.Options = listener.Options {
 }
 
 pub fn handle_connection(edit connection: listener.Connection) {
+  // Only what the caller has just sent is run.
+  claim before respond(given) { last listener.Connection.read_line returned given }
+
   loop {
     connection.mark_idle()  // A shutdown doesn't wait for a connection that is between requests.
     line = connection.read_line(max_line_size)
@@ -35,10 +38,23 @@ pub fn handle_connection(edit connection: listener.Connection) {
 }
 
 fn respond(line: [u8]) -> Text {
+  // **Only the command.** There's at most one change, and this line's command is all that happens
+  // in it.
   claim before commands.run(_, given) { last protocol.parse(line) returned given }
+  claim before shared_state.change(_, _) { protocol.parse(line) returned _ }
+  claim shared_state.change.calls.size <= 1
+
+  // **Refusals.** A line that's refused, for any reason, commits nothing.
+  claim if fails { shared_state.change never returned _ }
 
   command = protocol.parse(line)
-  shared_state.change(Shared, (state, _) => commands.run(edit state, command))
+  shared_state.change(Shared, (state, _) => {
+    claim commands.run.calls.size == 1
+    claim before commands.run(given, _) { identical(given, old state) }
+    claim every commands.run(left, _) returned _ { identical(left, state) }
+
+    commands.run(edit state, command)
+  })
 }
 
 pub fn send_goodbye(socket: net.Conn, reason: listener.EndReason) {
