@@ -176,5 +176,6 @@ about a healthy block, a broken sensor and how soon a loose one is noticed.
   when a part has just been mended.
 - That the PID loop reaches its target, and that tuned gains overshoot by at most 5 degrees from cold
   and 0% power, or after a takeover that's in time.
+- That the whole server answers any two of twenty sample lines just as a bench on its own does.
 - The block's curve, the clock, the flags, reading commands and wording replies, the trend, and
   callers who act at the same time or find the server full.

@@ -1,6 +1,7 @@
 // These tests run the real main on a simulated network and clock.
 import tasks
 import server/scenarios { checkpoint, close, move_clock, send_sigterm, wait, write_bytes }
+import ./helpers
 
 fn with_server(flags: List<Text>, scenario: fn()) {
   scenarios.run(main, settings: flags + ["--listen", "127.0.0.1:8090"], scenario)
@@ -119,6 +120,62 @@ test "a tuning run goes on after its caller has left" with scenarios {
     close("a")
     wait(6s)
     expect send("b", "STATUS\n").contains(" tuning=settled ")
+  })
+}
+
+test "neither the clock nor a refused line accepts a proposal" with scenarios {
+  with_server(["--speed", "100"], () => {
+    factory = "OK kp=0.5000 ki=0.0030 kd=0.0000\n"
+    _ = send("a", "TARGET 200\nTUNE\n")
+    wait(6s)
+    expect send("a", "STATUS\n").contains(" tuning=settled ")
+    expect send("a", "GAINS\n") == factory
+    expect send("a", "POWER 101\n") == "ERR bad_argument\n"
+    expect send("a", "GAINS\n") == factory
+    expect send("a", "HEAT\n") == "ERR unknown\n"
+    expect send("b", "GAINS\n") == factory
+  })
+}
+
+test "the clock doesn't mend a loose sensor" with scenarios {
+  with_server(["--speed", "100"], () => {
+    _ = send("a", "SENSOR loose\n")
+    wait(1s)
+    _ = send("a", "POWER 100\n")
+    wait(1s)
+    expect send("a", "STATUS\n")
+      .ends_with(" reading=20.00 power=0.00 tuning=never_run fault=no_rise\n")
+  })
+}
+
+// Commands that change each part of the bench, and lines that are refused in each way.
+const sample_lines: List<Text> = [
+  "TARGET 120", "POWER 60", "AUTO", "MANUAL", "GAINS 1 0.01 2", "TUNE", "ABORT", "ACCEPT", "RESET",
+  "SENSOR ok", "SENSOR noisy", "SENSOR open", "SENSOR stuck", "SENSOR loose", "HEATER ok",
+  "HEATER dead", "STEP 7", "POWER 101", "ACCEPT now", "HEAT",
+]
+
+// Sends a line between others that show the bench, and compares the replies with a bench that has
+// had only the same lines and the same seconds.
+fn expect_same_reply(edit alone: Bench, line: Str) {
+  lines: List<Str> = ["STATUS", "GAINS", "PROPOSAL", "TREND 1", line]
+  replies = send("a", "{lines.join("\n")}\n")
+  close("a")
+  while alone.time < time_in(replies) { alone.run(1) }
+
+  var expected = ""
+  for each_line in lines { expected.add("{helpers.send(edit alone, each_line)}\n") }
+
+  expect replies == expected
+}
+
+test "the clock and the connections do nothing to the bench but pass time and run lines"
+    with scenarios {
+  start: List<Text> = ["TARGET 200", "TUNE", "STEP 400", "POWER 45"]
+  lines = start + [each(sample_lines), each(sample_lines), "STATUS"]
+  with_server(["--speed", "100"], () => {
+    var alone = Bench()
+    for line in lines { expect_same_reply(edit alone, line) }
   })
 }
 

@@ -50,6 +50,7 @@ fn respond(line: [u8]) -> Text {
   command = protocol.parse(line)
   shared_state.change(Shared, (state, _) => {
     claim commands.run.calls.size == 1
+    claim if succeeds { commands.run returned _ }
     claim before commands.run(given, _) { identical(given, old state) }
     claim every commands.run(left, _) returned _ { identical(left, state) }
 
