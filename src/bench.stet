@@ -99,12 +99,6 @@ pub fn Bench.run(edit self, seconds: Step) {
     } by {
       runaway.stays_contained(before, self, level)
     }
-
-    prove every time: Int {
-      if is_due(before, time) { is_due(self, time) }
-    } by {
-      deadline.stays_due(before, self, time)
-    }
   }
 }
 

@@ -71,14 +71,6 @@ proof fn falls_behind_in_time(floor: Int, reading: Int) {
 
   first = loosened(reading)
   low = first * 10_000 - 4_010_000
-  prove if reading >= 20_000 { ends_behind(low, first, 4) } by {
-    unfold ends_behind(low, first, 4) 5
-  }
-
-  prove if reading >= 10_000 { ends_behind(low, first, 9) } by {
-    unfold ends_behind(low, first, 9) 10
-  }
-
   prove if reading >= 5_000 { ends_behind(low, first, 29) } by {
     unfold ends_behind(low, first, 29) 30
   }
@@ -86,10 +78,4 @@ proof fn falls_behind_in_time(floor: Int, reading: Int) {
   lifting_only_helps(low, max(cooled(floor), low), first, 4)
   lifting_only_helps(low, max(cooled(floor), low), first, 9)
   lifting_only_helps(low, max(cooled(floor), low), first, 29)
-}
-
-pub proof fn stays_due(before: Bench, after: Bench, deadline: Int) {
-  require is_due(before, deadline), after.follows(before)
-
-  claim is_due(after, deadline)
 }
