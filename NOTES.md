@@ -4,6 +4,10 @@
 - **Should a late takeover be allowed to cut the power faster?** Taken as no, since easing in is to
   stay as it is. So on a fast block `AUTO` from full power still overshoots: with `--lag 60 --delay 20`,
   taking over at 100 peaks at 227. README.md has the table.
+- **Does rule 8 reach across a `RESET`?** Taken as no, since only readings after a reset count. A reset
+  needs a fault, so the heater has been off by then, and the time starts again from the reading at the
+  reset. If a sensor is still loose and has cooled to the room, resetting and heating leaves it to
+  `no_rise`, within rule 4's limit.
 
 ## Rules that must always hold
 1. Switching between manual and automatic never makes the power jump. A jump is any change at the

@@ -99,10 +99,10 @@ its reading looks like a steady block, so it's noticed only once the power moves
 
 `fast_fall` means that the reading has fallen faster than the fastest block (`--lag 60`) can cool with
 its heater off, even allowing for noise. On every block, a sensor that comes loose gets it within 5
-seconds from a reading of 200 or more, 10 from 100 or more, and 30 from 50 or more. **Below 50 it may
-be left to `no_rise`.** A stuck sensor gets it too if it's mended and drops that fast to the truth.
-After `RESET` only the readings since then count, so a sensor that's still loose, and has cooled to
-below 50 by then, may also be left to `no_rise`.
+seconds from a reading of 200 or more, 10 from 100 or more, and 30 from 50 or more, unless another
+fault comes first. **Below 50 it may be left to `no_rise`.** A stuck sensor gets it too if it's mended
+and drops that fast to the truth. After `RESET` only the readings since then count, so a sensor that's
+still loose, and has cooled to below 50 by then, may also be left to `no_rise`.
 
 The first 5 points of extra power aren't counted, and they hold the block 20 degrees higher. So a
 loose sensor that's left to `no_rise` is never noticed while the power stays at 5% or less, where the
@@ -126,8 +126,9 @@ for a tuned loop that's holding 200:
   first second, one point in the next, and so on, whatever the gains and the target. In either mode a
   fault turns it off.
 - Unless `ki` is 0, `AUTO` from below the target starts with no more accumulated power than holds the
-  reading, and from above it with no less. At the target, or at just the power that holds the reading,
-  it starts with the manual power. The peaks that follow are only tested.
+  reading, and from above it with no less, as far as the heater's range allows. At the target, or at
+  just the power that holds the reading, it starts with the manual power. The peaks that follow are
+  only tested.
 - The rate that `kd` acts on gets at least a quarter nearer to the reading's real rate each second,
   so it comes to nothing while the reading is still. Working out the power from it is only tested.
 - Only `GAINS` and `ACCEPT` change the gains in use, and they're refused during a tuning run. The
