@@ -1,17 +1,13 @@
 # Notes
 
 ## Open questions about the spec
-- **Should a late takeover be allowed to cut the power faster?** Taken as no, since easing in is to
-  stay as it is. So on a fast block `AUTO` from full power still overshoots: with `--lag 60 --delay 20`,
-  taking over at 100 peaks at 227. README.md has the table.
-- **Does rule 8 reach across a `RESET`?** Taken as no, since only readings after a reset count. A reset
-  needs a fault, so the heater has been off by then, and the time starts again from the reading at the
-  reset. If a sensor is still loose and has cooled to the room, resetting and heating leaves it to
-  `no_rise`, within rule 4's limit.
+- **Should `RUN` keep an old target when the band is wide?** Taken as yes, as the ticket words it. So
+  on a cold block, `TARGET 300`, `PROGRAM 400 50/1/60`, `RUN` ramps down from 300, and heats the block
+  far past anything in the program. Setting the target before `RUN` avoids it.
 
 ## Rules that must always hold
-1. Switching between manual and automatic never makes the power jump. A jump is any change at the
-   moment of the switch, or more than half a point in the second after it.
+1. Switching between manual and automatic never makes the power jump, by `RUN` either. A jump is any
+   change at the moment of the switch, or more than half a point in the second after it.
 2. A tuning run that doesn't settle into regular swings leaves all my stored gains exactly as they
    were, and that includes an earlier run's proposal.
 3. A broken sensor turns the heater off, and it stays off until I reset the fault.
@@ -23,10 +19,16 @@
 6. A command that's refused changes nothing.
 7. Only I change my gains, and only I break or mend a part.
 8. A sensor that comes loose at a reading of 100 or more turns the heater off within 10 seconds,
-   whatever I send meanwhile, short of changing the sensor.
+   whatever I send meanwhile, short of changing the sensor. A `RESET` starts the time again, from the
+   reading at the reset.
+9. A program never finishes a segment until the reading has been within the band of its temperature
+   for the whole number of seconds in its soak, whatever I send and whatever breaks.
+10. Only `RUN` starts or resumes a program, and only `TARGET`, `RUN` and a running program change the
+    target.
 
 ## Other rules
-- Gains live in memory. A restart is a new bench: a cold block, the factory gains and no fault.
+- Gains and the program live in memory. A restart is a new bench: a cold block, the factory gains, no
+  program and no fault.
 - A run that settles only proposes its gains. They aren't used until `ACCEPT`.
 - Anyone who can connect may do anything.
 - Noise may spoil a tuning run. About three in four end `irregular` at 200, and nearly all at 100 or
@@ -40,15 +42,16 @@
   new target or new gains may move the power at once.
 - On the default block, tuned at 200, `AUTO` at any reading up to 150 on the way from cold peaks at
   205 or below. `AUTO` goes by the target and the gains that are set when it's sent.
-- During a tuning run, `TUNE`, `AUTO`, `MANUAL`, `POWER`, `TARGET`, `ACCEPT` and setting the gains are
-  refused. The run goes on if its caller leaves.
+- A late takeover eases in like any other, so on a fast block `AUTO` from full power can overshoot.
+- During a tuning run, `TUNE`, `AUTO`, `MANUAL`, `RUN`, `POWER`, `TARGET`, `ACCEPT` and setting the
+  gains are refused. The run goes on if its caller leaves.
 - A run that ends without a fault goes back to the mode that it began in. Manual gets its earlier
   power back, and automatic eases in from the power that the loop had accumulated.
 - A run may use all 3,600 seconds of its hour, and times out in the next one.
 - A proposal stays until another run settles, so `ACCEPT` after a failed run takes the earlier one.
 - A heater that's on or off for less than five seconds is chattering, and that swing isn't regular.
-- During a fault, `TUNE`, `AUTO`, `MANUAL` and `POWER` are refused, but the target and the gains can be
-  changed. A fault keeps its first reason.
+- During a fault, `TUNE`, `AUTO`, `MANUAL`, `RUN` and `POWER` are refused, but the target and the gains
+  can be changed. A fault keeps its first reason.
 - Power that's already on its way still reaches the block after a fault, for the length of the delay.
 - `no_rise` and `no_fall` count the power that's more than 5 points from what holds the reading. They
   latch once that passes 3,000 percent-seconds without the reading moving the right way, either 2
@@ -60,5 +63,13 @@
   of a `no_rise` or `no_fall` that's due in the same second.
 - `SENSOR` takes effect at the next second's reading, so after `SENSOR ok` a second has to pass before
   an open sensor's fault can be reset.
+- Only readings after a `RESET` count toward `fast_fall`. So if a sensor is still loose and has cooled
+  to the room, resetting and heating leaves it to `no_rise`, within rule 4's limit.
 - A loose sensor's reading never rises, even if noise had left it below the room's temperature.
 - Noise is the same in every run of the server, so at `--speed 0` the same commands give the same replies.
+- A fault or a tuning run doesn't stop a program from being stored, shown or stopped.
+- A program goes on if its caller leaves, and any caller may pause or stop it.
+- A segment with no soak ends as its target arrives, wherever the reading is. If the target is there
+  already, the segment takes one second, which isn't counted as waiting.
+- Resuming begins a new ramp, so it drops any part of a hundredth that the old one had built up.
+- `RUN` in automatic leaves the loop as it is, and doesn't ease in again.
