@@ -61,6 +61,8 @@ otherwise. Degrees and percents may have two decimal places, and gains four.
 | `ABORT` | Ends the run early. |
 | `PROPOSAL` | Replies with the gains from the latest run that settled, and the swings behind them. |
 | `ACCEPT` | Puts those gains to use, and replies with them. |
+| `PROGRAM [band segment...]` | Replies with the program, after storing it if it's given. |
+| `PROGRESS` | Replies like `OK program=running segment=2 soaked=40 waited=18`. |
 | `RESET` | Clears a fault, and leaves the controller in manual at 0%. |
 | `SENSOR condition` | Makes the sensor `ok`, `noisy` (±4 degrees), `open` (no reading), `stuck` or `loose` (it cools to the room). |
 | `HEATER condition` | Makes the heater `ok` or `dead`. |
@@ -68,8 +70,9 @@ otherwise. Degrees and percents may have two decimal places, and gains four.
 | `TREND seconds` | Replies `OK n`, and then a line for each of the last n seconds, up to 3600. `block` is the true temperature. |
 
 A refusal is `ERR` and one of `bad_argument`, `not_manual`, `tuning`, `not_tuning`, `no_proposal`,
-`faulted`, `no_fault` or `sensor_open`. The connection is closed after `ERR unknown` (not a command),
-`ERR too_long` (over 256 bytes) and `ERR full` (too many callers), and after an hour of silence.
+`no_program`, `faulted`, `no_fault` or `sensor_open`. The connection is closed after `ERR unknown` (not
+a command), `ERR too_long` (over 256 bytes) and `ERR full` (too many callers), and after an hour of
+silence.
 
 **Tuning.** A run has `settled` once four swings in a row agree within 20% in period and height. It
 then proposes gains by the Tyreus-Luyben rule. Otherwise `tuning` ends as `irregular` (20 swings),
@@ -119,6 +122,12 @@ for a tuned loop that's holding 200:
 | 60 | 20 | 202 | 341 |
 | 180 | 10 | 202 | 263 |
 | 300 | 20 | 201 | 241 |
+
+## Programs
+`PROGRAM 5 120/20/300 200/10.5/0` stores a band of 5 degrees and two segments, in place of any earlier
+program. The first segment climbs to 120 at 20 degrees a minute, and stays for 300 seconds. The band
+is 0.5 to 400 degrees. There are one to eight segments, each `degrees/rate/soak`: 20 to 400 degrees,
+0.01 to 600 degrees a minute, and 0 to 86400 whole seconds.
 
 ## What's proved
 - Any command that switches between manual and automatic leaves the power exactly as it was.

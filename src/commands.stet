@@ -4,6 +4,7 @@ import ./controller { Mode, Refusal }
 import ./deadline { is_due }
 import ./health { has_working_parts, is_healthy }
 import ./pid { Gains }
+import ./program { Plan, Program }
 import ./protocol { Command }
 import ./runaway { has_seen_last_reading, is_contained }
 import ./tuner { Proposal }
@@ -130,7 +131,7 @@ pub fn run(edit bench: Bench, command: Command) -> Text {
   }
 
   match command {
-    :status | :trend(_) | :show_gains | :show_proposal => {}
+    :status | :trend(_) | :show_gains | :show_proposal | :show_program | :show_progress => {}
     :set_target(target) => bench.controller.set_target(target)
     :automatic => bench.controller.switch_to_automatic()
     :manual => bench.controller.switch_to_manual()
@@ -139,6 +140,7 @@ pub fn run(edit bench: Bench, command: Command) -> Text {
     :tune => bench.controller.start_tuning()
     :abort => bench.controller.abort_tuning()
     :accept => bench.controller.accept_proposal()
+    :store_program(plan) => bench.controller.store_program(plan)
     :reset => bench.controller.reset()
     :set_sensor(condition) => bench.sensor.condition = condition
     :set_heater(heater) => bench.heater = heater
@@ -149,6 +151,10 @@ pub fn run(edit bench: Bench, command: Command) -> Text {
     :show_gains | :set_gains(_) | :accept => "OK {describe_gains(bench.controller.gains)}"
     :show_proposal =>
       "OK {describe_proposal(bench.controller.proposal else fail Refusal.no_proposal)}"
+    :show_program | :store_program(_) =>
+      "OK {describe_plan(bench.controller.program?.plan else fail Refusal.no_program)}"
+    :show_progress =>
+      "OK {describe_progress(bench.controller.program else fail Refusal.no_program)}"
     :trend(size) => "OK {describe_trend(bench.recent_samples(size))}"
     else => "OK {status(bench)}"
   }
@@ -177,6 +183,16 @@ fn describe_proposal(proposal: Proposal) -> Text {
   periods = proposal.swings.map(swing => "{swing.period()}").join(",")
   heights = proposal.swings.map(swing => "{swing.height()}").join(",")
   "{describe_gains(proposal.gains)} periods={periods} heights={heights}"
+}
+
+fn describe_plan(plan: Plan) -> Text {
+  segments = plan.segments.map(segment => "{segment.temperature}/{segment.rate}/{segment.soak}")
+  "band={plan.band} segments={segments.join(",")}"
+}
+
+fn describe_progress(stored: Program) -> Text {
+  "program={stored.state.name} segment={stored.index + 1}"
+    + " soaked={stored.soaked} waited={stored.waited}"
 }
 
 // A count, and then a line for each sample.

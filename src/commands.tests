@@ -47,7 +47,8 @@ test "a bad argument is refused" {
 
 test "a command that takes no argument refuses one" {
   var bench = Bench()
-  verb = each("STATUS", "AUTO", "MANUAL", "TUNE", "ABORT", "PROPOSAL", "ACCEPT", "RESET")
+  verb =
+    each("STATUS", "AUTO", "MANUAL", "TUNE", "ABORT", "PROPOSAL", "ACCEPT", "RESET", "PROGRESS")
   expect send(edit bench, "{verb} off") == "ERR bad_argument"
 }
 
@@ -259,9 +260,29 @@ test "a broken wire turns the heater off until it's mended and the fault is rese
 
 // Every command but RESET.
 const other_commands: List<Text> = [
-  "STATUS", "TARGET 300", "MANUAL", "POWER 100", "AUTO", "GAINS", "GAINS 1 1 1", "TUNE", "ABORT",
-  "PROPOSAL", "ACCEPT", "SENSOR ok", "SENSOR noisy", "SENSOR open", "SENSOR stuck", "SENSOR loose",
-  "HEATER ok", "HEATER dead", "STEP 1", "TREND 1",
+  "STATUS",
+  "TARGET 300",
+  "MANUAL",
+  "POWER 100",
+  "AUTO",
+  "GAINS",
+  "GAINS 1 1 1",
+  "TUNE",
+  "ABORT",
+  "PROPOSAL",
+  "ACCEPT",
+  "SENSOR ok",
+  "SENSOR noisy",
+  "SENSOR open",
+  "SENSOR stuck",
+  "SENSOR loose",
+  "HEATER ok",
+  "HEATER dead",
+  "STEP 1",
+  "TREND 1",
+  "PROGRAM 5 120/20/300",
+  "PROGRAM",
+  "PROGRESS",
 ]
 
 test "only RESET ends a fault, even once its cause is mended" {

@@ -1,5 +1,6 @@
 // The controller. It knows the block only by the readings that it's given, one each second.
 import ./pid { Gains, Loop }
+import ./program { Plan, Program }
 import ./tuner { Proposal, Run }
 import ./units { Power, Reading, Target }
 import ./watchdog { Watchdog }
@@ -14,7 +15,15 @@ pub data Resume { is_automatic: Bool, power: Power }
 pub type Outcome = never_run | running | settled | irregular | timed_out | aborted | faulted
 
 // Why a command doesn't apply just now.
-pub type Refusal = not_manual | faulted | no_fault | sensor_open | tuning | not_tuning | no_proposal
+pub type Refusal =
+  | not_manual
+  | faulted
+  | no_fault
+  | sensor_open
+  | tuning
+  | not_tuning
+  | no_proposal
+  | no_program
 
 pub type Controller {
   pub readonly reading: Reading?,
@@ -24,6 +33,7 @@ pub type Controller {
   pub readonly gains: Gains = pid.factory_gains,
   pub readonly proposal: Proposal? = none,  // from the latest run that settled
   pub readonly outcome: Outcome = :never_run,
+  pub readonly program: Program? = none,
   pub readonly watchdog: Watchdog = Watchdog(),
 }
   // **Broken sensor.** With no reading there's a fault, and with a fault the heater is off.
@@ -183,6 +193,10 @@ pub fn Controller.accept_proposal(edit self) {
   @check_not_tuning()
   @gains = @proposal?.gains else fail Refusal.no_proposal
 }
+
+// ## Programs
+
+pub fn Controller.store_program(edit self, take plan: Plan) { @program = Program(plan) }
 
 // ## Faults
 

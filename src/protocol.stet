@@ -1,6 +1,7 @@
 // Reads a line as a command. README.md describes each of them.
 import ./bench { Heater, Step, TrendSize }
 import ./pid { Gain, Gains, GainValue }
+import ./program { Band, Plan, Rate, Segment, Segments, Soak, Temperature }
 import ./sensor
 import ./units { Degrees, Percent, Power, Target }
 
@@ -17,6 +18,9 @@ pub type Command =
   | abort
   | show_proposal
   | accept
+  | show_program
+  | store_program(Plan)
+  | show_progress
   | reset
   | set_sensor(sensor.Condition)
   | set_heater(Heater)
@@ -48,6 +52,8 @@ pub fn parse(line: [u8]) -> Command {
     "abort" => alone(arguments, :abort)
     "proposal" => alone(arguments, :show_proposal)
     "accept" => alone(arguments, :accept)
+    "program" => parse_program(arguments)
+    "progress" => alone(arguments, :show_progress)
     "reset" => alone(arguments, :reset)
     "sensor" => parse_sensor(arguments)
     "heater" => parse_heater(arguments)
@@ -84,6 +90,26 @@ fn parse_gains(arguments: [Str]) -> Command? {
 }
 
 fn parse_gain(word: Str) -> Gain? { Gain.of(try GainValue.read(word)) }
+
+fn parse_program(arguments: [Str]) -> Command? {
+  band = arguments.first() else return :show_program
+  var segments = List<Segment>()
+  for word in arguments[1..] { segments.push(try parse_segment(word)) }
+
+  :store_program(Plan {
+    band: try Band.of(try Degrees.read(band)),
+    segments: try Segments.of(segments),
+  })
+}
+
+fn parse_segment(word: Str) -> Segment? {
+  [temperature, rate, soak] = word.split('/').list() else return none
+  Segment {
+    temperature: try Temperature.of(try Degrees.read(temperature)),
+    rate: try Rate.of(try Degrees.read(rate)),
+    soak: try Soak.of(try soak.parse_digits(10)),
+  }
+}
 
 fn parse_sensor(arguments: [Str]) -> Command? {
   [condition] = arguments else return none
