@@ -62,6 +62,7 @@ otherwise. Degrees and percents may have two decimal places, and gains four.
 | `PROPOSAL` | Replies with the gains from the latest run that settled, and the swings behind them. |
 | `ACCEPT` | Puts those gains to use, and replies with them. |
 | `PROGRAM [band segment...]` | Replies with the program, after storing it if it's given. |
+| `RUN` | Starts the program, or resumes it, in automatic. |
 | `PROGRESS` | Replies like `OK program=running segment=2 soaked=40 waited=18`. |
 | `RESET` | Clears a fault, and leaves the controller in manual at 0%. |
 | `SENSOR condition` | Makes the sensor `ok`, `noisy` (±4 degrees), `open` (no reading), `stuck` or `loose` (it cools to the room). |
@@ -70,9 +71,9 @@ otherwise. Degrees and percents may have two decimal places, and gains four.
 | `TREND seconds` | Replies `OK n`, and then a line for each of the last n seconds, up to 3600. `block` is the true temperature. |
 
 A refusal is `ERR` and one of `bad_argument`, `not_manual`, `tuning`, `not_tuning`, `no_proposal`,
-`no_program`, `faulted`, `no_fault` or `sensor_open`. The connection is closed after `ERR unknown` (not
-a command), `ERR too_long` (over 256 bytes) and `ERR full` (too many callers), and after an hour of
-silence.
+`no_program`, `running`, `faulted`, `no_fault` or `sensor_open`. The connection is closed after
+`ERR unknown` (not a command), `ERR too_long` (over 256 bytes) and `ERR full` (too many callers), and
+after an hour of silence.
 
 **Tuning.** A run has `settled` once four swings in a row agree within 20% in period and height. It
 then proposes gains by the Tyreus-Luyben rule. Otherwise `tuning` ends as `irregular` (20 swings),
@@ -128,6 +129,22 @@ for a tuned loop that's holding 200:
 program. The first segment climbs to 120 at 20 degrees a minute, and stays for 300 seconds. The band
 is 0.5 to 400 degrees. There are one to eight segments, each `degrees/rate/soak`: 20 to 400 degrees,
 0.01 to 600 degrees a minute, and 0 to 86400 whole seconds.
+
+**Running.** `RUN` starts a `ready` or `done` program afresh, or resumes a `paused` one with its segment
+and counts. A new ramp begins from the target, which first becomes the reading (at most 400) if the
+two are more than the band apart. From manual, the loop takes over as `AUTO` would if the target were
+the segment's temperature. Each second, the program then does one of these:
+- It **ramps,** if the target isn't at the segment's temperature. The target moves at the rate, but
+  waits while the reading trails it by more than the band.
+- It **soaks,** otherwise. The second counts if the reading is within the band of the temperature, on
+  either side. If not, the program waits and keeps its count.
+
+A segment ends once the target is at its temperature and no soak is left. After the last, the program
+is `done`, and the loop holds that temperature. In `PROGRESS`, `soaked` is this segment's count, and
+`waited` is all the seconds spent waiting since the program started.
+
+**Interrupting.** `MANUAL` or a fault pauses a program, and only `RUN` resumes it. While it's running,
+`TARGET` and `TUNE` get `ERR running`. While it's running or paused, so does storing a program.
 
 ## What's proved
 - Any command that switches between manual and automatic leaves the power exactly as it was.

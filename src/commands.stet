@@ -141,6 +141,7 @@ pub fn run(edit bench: Bench, command: Command) -> Text {
     :abort => bench.controller.abort_tuning()
     :accept => bench.controller.accept_proposal()
     :store_program(plan) => bench.controller.store_program(plan)
+    :run_program => bench.controller.run_program()
     :reset => bench.controller.reset()
     :set_sensor(condition) => bench.sensor.condition = condition
     :set_heater(heater) => bench.heater = heater

@@ -1,5 +1,5 @@
 import ./block { Block, Delay, Lag }
-import ./helpers { Script, Seconds, bench_after, send, send_all }
+import ./helpers { Script, Seconds, bench_after, send, send_all, tune_at_200 }
 import ./units { Degrees, Percent, Power, Target }
 
 test "manual power heats the block" {
@@ -47,8 +47,18 @@ test "a bad argument is refused" {
 
 test "a command that takes no argument refuses one" {
   var bench = Bench()
-  verb =
-    each("STATUS", "AUTO", "MANUAL", "TUNE", "ABORT", "PROPOSAL", "ACCEPT", "RESET", "PROGRESS")
+  verb = each(
+    "STATUS",
+    "AUTO",
+    "MANUAL",
+    "TUNE",
+    "ABORT",
+    "PROPOSAL",
+    "ACCEPT",
+    "RESET",
+    "PROGRESS",
+    "RUN",
+  )
   expect send(edit bench, "{verb} off") == "ERR bad_argument"
 }
 
@@ -126,9 +136,6 @@ test "a new target moves the power at once only when the loop has eased in" {
 }
 
 // ## Taking over
-
-// This leaves the block cold and in manual.
-const tune_at_200: List<Text> = ["TARGET 200", "TUNE", "STEP 3600", "ACCEPT"]
 
 test "taking over from a warm-up by hand doesn't overshoot" {
   var bench = bench_after(tune_at_200 + ["POWER 100", "STEP 60"])
@@ -283,6 +290,7 @@ const other_commands: List<Text> = [
   "PROGRAM 5 120/20/300",
   "PROGRAM",
   "PROGRESS",
+  "RUN",
 ]
 
 test "only RESET ends a fault, even once its cause is mended" {

@@ -24,6 +24,7 @@ pub type Refusal =
   | not_tuning
   | no_proposal
   | no_program
+  | running
 
 pub type Controller {
   pub readonly reading: Reading?,
@@ -90,6 +91,10 @@ fn Controller.check_not_tuning(self) {
   if @mode is :tuning(_, _) { fail Refusal.tuning }
 }
 
+fn Controller.check_not_running(self) {
+  if @program?.state == :running { fail Refusal.running }
+}
+
 // Checks that a caller may take charge of the heater.
 fn Controller.check_ready(self) {
   if @mode is :faulted(_) { fail Refusal.faulted }
@@ -100,6 +105,7 @@ fn Controller.check_ready(self) {
 
 pub fn Controller.set_target(edit self, target: Target) {
   @check_not_tuning()
+  @check_not_running()
   @target = target
 }
 
@@ -123,6 +129,7 @@ pub fn Controller.switch_to_manual(edit self) {
   claim if succeeds { @mode is :manual }
 
   @check_ready()
+  @interrupt_program()
   @mode = :manual
 }
 
@@ -158,6 +165,7 @@ pub fn Controller.start_tuning(edit self) {
   }
 
   @check_ready()
+  @check_not_running()
   reading = @reading else panic("with no reading there's a fault")
   resume = match @mode {
     // The loop's own power may be far from what the block needs once it has reached the target.
@@ -196,7 +204,28 @@ pub fn Controller.accept_proposal(edit self) {
 
 // ## Programs
 
-pub fn Controller.store_program(edit self, take plan: Plan) { @program = Program(plan) }
+pub fn Controller.store_program(edit self, take plan: Plan) {
+  if @program is some(stored) and stored.is_under_way() { fail Refusal.running }
+  @program = Program(plan)
+}
+
+pub fn Controller.run_program(edit self) {
+  @check_ready()
+  reading = @reading else panic("with no reading there's a fault")
+  edit stored = @program else fail Refusal.no_program
+  if stored.state is :running { return }
+
+  @target = stored.start(@target, reading)
+  if @mode is :manual {
+    // The target is at the reading now, so it can't say which way the block is to go.
+    @mode = :automatic(Loop.taking_over(@gains, stored.segment().temperature, reading, @power))
+  }
+}
+
+// A program can't run without the loop.
+fn Controller.interrupt_program(edit self) {
+  if edit @program is some(stored) { stored.pause() }
+}
 
 // ## Faults
 
@@ -262,12 +291,14 @@ pub fn Controller.sample(edit self, measured: Reading?) {
   }
 
   if @mode is not :faulted(_) and @find_fault(measured) is some(fault) {
+    @interrupt_program()
     if @mode is :tuning(_, _) { @outcome = :faulted }
     @power = 0
     @mode = :faulted(fault)
   }
 
   if measured is some(reading) and @reading is some(last_reading) {
+    if edit @program is some(stored) { @target = stored.advance(@target, reading) }
     @regulate(reading, last_reading)
   }
 

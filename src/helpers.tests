@@ -8,6 +8,9 @@ pub type Seconds = Int where 1 <= it <= 120
 // Commands seldom come one second apart, so each is followed by a pause.
 pub type Script = List<(Command, Seconds)>
 
+// This leaves the block cold and in manual.
+pub const tune_at_200: List<Text> = ["TARGET 200", "TUNE", "STEP 3600", "ACCEPT"]
+
 // Answers a line as talk.stet does.
 pub fn send(edit bench: Bench, line: Str) -> Text {
   command = protocol.parse(line) catch e { return "ERR {e.name}" }

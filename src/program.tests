@@ -1,6 +1,13 @@
 // These tests drive programs as a caller would.
 import ./bench { Bench }
-import ./helpers { bench_after, send, send_all }
+import ./helpers { bench_after, send, send_all, tune_at_200 }
+
+fn progress(edit bench: Bench) -> Text { send(edit bench, "PROGRESS") }
+
+// A tuned block that has just begun to soak for ten minutes at 200.
+fn soaking() -> Bench {
+  bench_after(tune_at_200 + ["POWER 45", "STEP 3600", "PROGRAM 5 200/20/600", "RUN"])
+}
 
 // ## Storing
 
@@ -8,7 +15,7 @@ const stored = "OK band=5.00 segments=120.00/20.00/300,200.00/10.50/0"
 
 test "there's no program until one is stored" {
   var bench = Bench()
-  expect send(edit bench, each("PROGRESS", "PROGRAM")) == "ERR no_program"
+  expect send(edit bench, each("RUN", "PROGRESS", "PROGRAM")) == "ERR no_program"
 }
 
 test "a stored program is ready, and replaces the one before" {
@@ -68,4 +75,111 @@ test "a program can be stored during a fault or a tuning run, and doesn't distur
   expect send(edit bench, "PROGRESS") == "ERR no_program"
   send_all(edit bench, ["PROGRAM 5 120/20/300", "PROGRAM", "PROGRESS"])
   expect send(edit bench, "STATUS") == status
+}
+
+// ## Running
+
+test "a tuned block follows a program up, up again and down" {
+  var bench = bench_after(tune_at_200 + ["PROGRAM 5 120/20/300 200/10/600 50/15/0"])
+  expect send(edit bench, "RUN").contains(" mode=auto target=20.00 reading=20.00 power=0.00 ")
+  expect send(edit bench, "STEP 300").contains(" target=114.00 ")
+  bench.run(300)
+  expect progress(edit bench) == "OK program=running segment=1 soaked=282 waited=18"
+  expect send(edit bench, "STEP 1698").contains(" target=50.25 ")
+  bench.run(1)
+  expect progress(edit bench) == "OK program=done segment=3 soaked=0 waited=19"
+  expect send(edit bench, "STEP 1301").contains(" mode=auto target=50.00 reading=50.00 ")
+  expect bench.recent_samples(3600).all(sample => sample.block <= 203)
+}
+
+test "each second goes to one ramp or one soak, and a done program runs again" {
+  var bench = bench_after(["PROGRAM 400 21/1/2 20/600/0", "RUN"])
+  expect send(edit bench, "STEP 1").contains(" target=20.01 ")
+  expect send(edit bench, "STEP 2").contains(" target=20.05 ")
+  expect bench.recent_samples(3).map(sample => sample.target) == [20.01, 20.03, 20.05]
+  expect send(edit bench, "STEP 57").contains(" target=21.00 ")
+  expect progress(edit bench) == "OK program=running segment=1 soaked=0 waited=0"
+  expect send(edit bench, "STEP 2").contains(" target=21.00 ")
+  expect progress(edit bench) == "OK program=running segment=2 soaked=0 waited=0"
+  expect send(edit bench, "STEP 1").contains(" target=20.00 ")
+  expect progress(edit bench) == "OK program=done segment=2 soaked=0 waited=0"
+  send_all(edit bench, ["RUN"])
+  expect progress(edit bench) == "OK program=running segment=1 soaked=0 waited=0"
+}
+
+test "the slowest ramp moves a hundredth each minute, either way, however often RUN is sent" {
+  (goal, after) = each((400, "100.01"), (20, "99.99"))
+  var bench = bench_after(["TARGET 100", "PROGRAM 400 {goal}/0.01/0"])
+  for _ in 0..59 { send_all(edit bench, ["RUN", "STEP 1"]) }
+
+  expect send(edit bench, "RUN").contains(" target=100.00 ")
+  expect send(edit bench, "STEP 1").contains(" target={after} ")
+}
+
+test "a segment with nothing to do takes one second" {
+  var bench = bench_after(["PROGRAM 5 20/1/0 20/1/0", "RUN", "STEP 1"])
+  expect progress(edit bench) == "OK program=running segment=2 soaked=0 waited=0"
+}
+
+test "RUN keeps a target that's exactly the band from the reading, and no further" {
+  (before, after) = each(("25", "25.00"), ("25.01", "20.00"), ("15", "15.00"), ("14.99", "20.00"))
+  var bench = bench_after(["TARGET {before}", "PROGRAM 5 100/1/0"])
+  expect send(edit bench, "RUN").contains(" target={after} ")
+}
+
+test "from a reading over 400 a ramp begins at 400, and waits for the block to cool" {
+  var bench = bench_after(["POWER 100", "STEP 3600", "PROGRAM 5 300/60/0"])
+  expect send(edit bench, "RUN").contains(" target=400.00 reading=420.00 power=100.00 ")
+  expect send(edit bench, "STEP 10").contains(" target=400.00 ")
+  expect progress(edit bench) == "OK program=running segment=1 soaked=0 waited=10"
+}
+
+test "RUN takes over from a warm-up by hand without a jump or an overshoot" {
+  var bench = bench_after(tune_at_200 + ["POWER 100", "STEP 60", "PROGRAM 5 150/20/60"])
+  expect send(edit bench, "RUN").contains(" mode=auto target=117.25 reading=117.25 power=100.00 ")
+  status = send(edit bench, "STEP 1")
+  expect status.contains(" target=117.58 ") and status.contains(" power=99.50 ")
+  bench.run(899)
+  expect progress(edit bench).starts_with("OK program=done ")
+  expect bench.recent_samples(900).all(sample => sample.block <= 151)
+}
+
+// ## Interrupting
+
+test "MANUAL pauses a soak, and RUN ramps back to it and keeps its count" {
+  var bench = soaking()
+  send_all(edit bench, ["STEP 100", "MANUAL", "POWER 0", "STEP 60"])
+  expect progress(edit bench) == "OK program=paused segment=1 soaked=100 waited=0"
+  expect send(edit bench, "RUN").contains(" mode=auto target=156.24 reading=156.24 power=0.00 ")
+  status = send(edit bench, "STEP 1")
+  expect status.contains(" target=156.57 ") and status.contains(" power=0.50 ")
+  bench.run(3600)
+  expect progress(edit bench) == "OK program=done segment=1 soaked=600 waited=177"
+}
+
+test "a fault pauses a soak, and neither RESET nor AUTO resumes it" {
+  var bench = soaking()
+  send_all(edit bench, ["STEP 100", "SENSOR open"])
+  expect send(edit bench, "STEP 1").ends_with(" fault=sensor_open")
+  expect send(edit bench, "RUN") == "ERR faulted"
+  send_all(edit bench, ["SENSOR ok", "STEP 1", "RESET", "AUTO", "STEP 600"])
+  expect progress(edit bench) == "OK program=paused segment=1 soaked=100 waited=0"
+  expect send(edit bench, "RUN").contains(" target=200.00 reading=199.99 ")
+  bench.run(1)
+  expect progress(edit bench) == "OK program=running segment=1 soaked=101 waited=0"
+}
+
+test "a dead heater makes a soak wait, until its fault pauses it" {
+  var bench = soaking()
+  send_all(edit bench, ["HEATER dead"])
+  expect send(edit bench, "STEP 40").contains(" reading=172.30 ")
+  expect progress(edit bench) == "OK program=running segment=1 soaked=15 waited=25"
+  expect send(edit bench, "STEP 600").ends_with(" fault=no_rise")
+  expect progress(edit bench) == "OK program=paused segment=1 soaked=15 waited=54"
+}
+
+test "a fault or a tuning run refuses RUN, whether or not there's a program" {
+  (cause, refusal) = each(("SENSOR open", "ERR faulted"), ("TUNE", "ERR tuning"))
+  var bench = bench_after([each("STATUS", "PROGRAM 5 120/20/300"), cause, "STEP 1"])
+  expect send(edit bench, "RUN") == refusal
 }

@@ -21,6 +21,7 @@ pub type Command =
   | show_program
   | store_program(Plan)
   | show_progress
+  | run_program
   | reset
   | set_sensor(sensor.Condition)
   | set_heater(Heater)
@@ -54,6 +55,7 @@ pub fn parse(line: [u8]) -> Command {
     "accept" => alone(arguments, :accept)
     "program" => parse_program(arguments)
     "progress" => alone(arguments, :show_progress)
+    "run" => alone(arguments, :run_program)
     "reset" => alone(arguments, :reset)
     "sensor" => parse_sensor(arguments)
     "heater" => parse_heater(arguments)
