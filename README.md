@@ -63,6 +63,8 @@ otherwise. Degrees and percents may have two decimal places, and gains four.
 | `ACCEPT` | Puts those gains to use, and replies with them. |
 | `PROGRAM [band segment...]` | Replies with the program, after storing it if it's given. |
 | `RUN` | Starts the program, or resumes it, in automatic. |
+| `PAUSE` | Pauses the program. |
+| `STOP` | Ends the program early, and makes it `ready`. |
 | `PROGRESS` | Replies like `OK program=running segment=2 soaked=40 waited=18`. |
 | `RESET` | Clears a fault, and leaves the controller in manual at 0%. |
 | `SENSOR condition` | Makes the sensor `ok`, `noisy` (±4 degrees), `open` (no reading), `stuck` or `loose` (it cools to the room). |
@@ -71,9 +73,9 @@ otherwise. Degrees and percents may have two decimal places, and gains four.
 | `TREND seconds` | Replies `OK n`, and then a line for each of the last n seconds, up to 3600. `block` is the true temperature. |
 
 A refusal is `ERR` and one of `bad_argument`, `not_manual`, `tuning`, `not_tuning`, `no_proposal`,
-`no_program`, `running`, `faulted`, `no_fault` or `sensor_open`. The connection is closed after
-`ERR unknown` (not a command), `ERR too_long` (over 256 bytes) and `ERR full` (too many callers), and
-after an hour of silence.
+`no_program`, `running`, `not_running`, `faulted`, `no_fault` or `sensor_open`. The connection is closed
+after `ERR unknown` (not a command), `ERR too_long` (over 256 bytes) and `ERR full` (too many callers),
+and after an hour of silence.
 
 **Tuning.** A run has `settled` once four swings in a row agree within 20% in period and height. It
 then proposes gains by the Tyreus-Luyben rule. Otherwise `tuning` ends as `irregular` (20 swings),
@@ -143,8 +145,9 @@ A segment ends once the target is at its temperature and no soak is left. After 
 is `done`, and the loop holds that temperature. In `PROGRESS`, `soaked` is this segment's count, and
 `waited` is all the seconds spent waiting since the program started.
 
-**Interrupting.** `MANUAL` or a fault pauses a program, and only `RUN` resumes it. While it's running,
-`TARGET` and `TUNE` get `ERR running`. While it's running or paused, so does storing a program.
+**Interrupting.** `PAUSE` and `STOP` leave the mode, the target and the power as they are, so **the
+heater stays on.** `MANUAL` or a fault pauses a program too, and only `RUN` resumes it. While it's
+running, `TARGET` and `TUNE` get `ERR running`. While it's running or paused, so does storing a program.
 
 ## What's proved
 - Any command that switches between manual and automatic leaves the power exactly as it was.

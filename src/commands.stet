@@ -142,6 +142,8 @@ pub fn run(edit bench: Bench, command: Command) -> Text {
     :accept => bench.controller.accept_proposal()
     :store_program(plan) => bench.controller.store_program(plan)
     :run_program => bench.controller.run_program()
+    :pause_program => bench.controller.pause_program()
+    :stop_program => bench.controller.stop_program()
     :reset => bench.controller.reset()
     :set_sensor(condition) => bench.sensor.condition = condition
     :set_heater(heater) => bench.heater = heater

@@ -58,6 +58,8 @@ test "a command that takes no argument refuses one" {
     "RESET",
     "PROGRESS",
     "RUN",
+    "PAUSE",
+    "STOP",
   )
   expect send(edit bench, "{verb} off") == "ERR bad_argument"
 }
@@ -291,6 +293,8 @@ const other_commands: List<Text> = [
   "PROGRAM",
   "PROGRESS",
   "RUN",
+  "PAUSE",
+  "STOP",
 ]
 
 test "only RESET ends a fault, even once its cause is mended" {
@@ -415,6 +419,7 @@ test "repeating a command doesn't put off no_rise" {
     ["GAINS 8 0 0", "GAINS 9 0 0"],
     ["TUNE"],
     ["TUNE", "ABORT"],
+    ["PROGRAM 400 400/600/0", "RUN", "PAUSE", "STOP"],
     ["SENSOR ok", "SENSOR stuck", "HEATER dead", "HEATER ok"],
     ["STATUS", "TREND 1", "PROPOSAL", "ACCEPT", "RESET"],
   )
@@ -554,7 +559,7 @@ test "a run can't be disturbed, only aborted" {
   var bench = bench_after(["TARGET 200"])
   expect send(edit bench, "ABORT") == "ERR not_tuning"
   expect send(edit bench, "TUNE").contains(" mode=tune ")
-  line = each("TUNE", "AUTO", "MANUAL", "POWER 5", "TARGET 50", "GAINS 1 1 1", "ACCEPT")
+  line = each("TUNE", "AUTO", "MANUAL", "RUN", "POWER 5", "TARGET 50", "GAINS 1 1 1", "ACCEPT")
   expect send(edit bench, line) == "ERR tuning"
 }
 

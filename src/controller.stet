@@ -25,6 +25,7 @@ pub type Refusal =
   | no_proposal
   | no_program
   | running
+  | not_running
 
 pub type Controller {
   pub readonly reading: Reading?,
@@ -204,8 +205,10 @@ pub fn Controller.accept_proposal(edit self) {
 
 // ## Programs
 
+fn Controller.has_program_under_way(self) -> Bool { @program?.state is some(:running | :paused) }
+
 pub fn Controller.store_program(edit self, take plan: Plan) {
-  if @program is some(stored) and stored.is_under_way() { fail Refusal.running }
+  if @has_program_under_way() { fail Refusal.running }
   @program = Program(plan)
 }
 
@@ -222,7 +225,17 @@ pub fn Controller.run_program(edit self) {
   }
 }
 
-// A program can't run without the loop.
+pub fn Controller.pause_program(edit self) {
+  if not @has_program_under_way() { fail Refusal.not_running }
+  @interrupt_program()
+}
+
+pub fn Controller.stop_program(edit self) {
+  if not @has_program_under_way() { fail Refusal.not_running }
+  if edit @program is some(stored) { stored.stop() }
+}
+
+// Pauses the program, if there's one running.
 fn Controller.interrupt_program(edit self) {
   if edit @program is some(stored) { stored.pause() }
 }

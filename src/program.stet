@@ -31,8 +31,6 @@ pub fn Program.new(take plan: Plan) -> Program { Program { plan } }
 
 pub fn Program.segment(self) -> Segment { @plan.segments[@index] }
 
-pub fn Program.is_under_way(self) -> Bool { @state is :running | :paused }
-
 fn Program.is_within_band(self, reading: Reading, wanted: Target) -> Bool {
   (reading - wanted).abs() <= @plan.band
 }
@@ -41,7 +39,7 @@ fn Program.is_within_band(self, reading: Reading, wanted: Target) -> Bool {
 
 // Starts afresh, or resumes after a pause. Returns the target that its new ramp begins from.
 pub fn Program.start(edit self, target: Target, reading: Reading) -> Target {
-  if not @is_under_way() { self = Program(@plan) }
+  if @state is :done { @stop() }
   @state = :running
   @remainder = 0
   if @is_within_band(reading, target) { target } else { min(reading, 400) }
@@ -50,6 +48,8 @@ pub fn Program.start(edit self, target: Target, reading: Reading) -> Target {
 pub fn Program.pause(edit self) {
   if @state is :running { @state = :paused }
 }
+
+pub fn Program.stop(edit self) { self = Program(@plan) }
 
 // ## Each second
 

@@ -183,3 +183,68 @@ test "a fault or a tuning run refuses RUN, whether or not there's a program" {
   var bench = bench_after([each("STATUS", "PROGRAM 5 120/20/300"), cause, "STEP 1"])
   expect send(edit bench, "RUN") == refusal
 }
+
+test "a running program keeps the target to itself, and a paused one only keeps its place" {
+  var bench = bench_after(["PROGRAM 5 200/60/120", "RUN"])
+  expect send(edit bench, "STEP 10").contains(" target=26.00 reading=20.00 ")
+  expect progress(edit bench) == "OK program=running segment=1 soaked=0 waited=4"
+  for line in ["TARGET 50", "TUNE", "PROGRAM 5 30/1/1"] {
+    expect send(edit bench, line) == "ERR running"
+  }
+
+  for line in ["TARGET 401", "TUNE now", "PROGRAM 5"] {
+    expect send(edit bench, line) == "ERR bad_argument"
+  }
+
+  send_all(edit bench, ["PAUSE", "TARGET 50"])
+  expect send(edit bench, "PROGRAM 5 30/1/1") == "ERR running"
+  expect send(edit bench, "STOP").contains(" mode=auto target=50.00 ")
+  expect progress(edit bench) == "OK program=ready segment=1 soaked=0 waited=0"
+  expect send(edit bench, "STOP") == "ERR not_running"
+}
+
+test "PAUSE and STOP need a program that's running or paused" {
+  lines: List<Str> = each([], ["PROGRAM 5 20/1/0"], ["PROGRAM 5 20/1/0", "RUN", "STEP 1"])
+  var bench = bench_after(lines)
+  expect send(edit bench, each("PAUSE", "STOP")) == "ERR not_running"
+}
+
+test "PAUSE and STOP leave the loop holding the target where the ramp was" {
+  (line, expected) = each(
+    ("PAUSE", "OK program=paused segment=1 soaked=0 waited=18"),
+    ("STOP", "OK program=ready segment=1 soaked=0 waited=0"),
+  )
+  var bench = bench_after(tune_at_200 + ["PROGRAM 5 120/20/300", "RUN"])
+  status = send(edit bench, "STEP 300")
+  expect send(edit bench, line) == status
+  expect send(edit bench, "STEP 3600").contains(" mode=auto target=114.00 reading=114.00 ")
+  expect progress(edit bench) == expected
+}
+
+test "a paused program sits out a tuning run or a fault, and can be stopped during one" {
+  var bench = soaking()
+  send_all(edit bench, [
+    "STEP 100",
+    "PAUSE",
+    each("TUNE", "SENSOR open"),
+    each("STEP 1", "STEP 900"),
+  ])
+  status = send(edit bench, "STATUS")
+  expect send(edit bench, "PAUSE") == status
+  expect progress(edit bench) == "OK program=paused segment=1 soaked=100 waited=0"
+  expect send(edit bench, "STOP") == status
+  expect progress(edit bench) == "OK program=ready segment=1 soaked=0 waited=0"
+}
+
+test "resuming drops the part of a hundredth that the old ramp had built up" {
+  var bench = bench_after(["PROGRAM 5 30/0.01/0", "RUN", "STEP 59", "PAUSE", "RUN"])
+  expect send(edit bench, "STEP 59").contains(" target=20.00 ")
+  expect send(edit bench, "STEP 1").contains(" target=20.01 ")
+}
+
+test "other commands work as ever while a program runs" {
+  var bench = soaking()
+  expect send(edit bench, "POWER 5") == "ERR not_manual"
+  send_all(edit bench, ["AUTO", "GAINS 1 0.01 2", "ACCEPT", "PROGRAM", "SENSOR noisy", "STEP 5"])
+  expect progress(edit bench) == "OK program=running segment=1 soaked=5 waited=0"
+}

@@ -22,6 +22,8 @@ pub type Command =
   | store_program(Plan)
   | show_progress
   | run_program
+  | pause_program
+  | stop_program
   | reset
   | set_sensor(sensor.Condition)
   | set_heater(Heater)
@@ -56,6 +58,8 @@ pub fn parse(line: [u8]) -> Command {
     "program" => parse_program(arguments)
     "progress" => alone(arguments, :show_progress)
     "run" => alone(arguments, :run_program)
+    "pause" => alone(arguments, :pause_program)
+    "stop" => alone(arguments, :stop_program)
     "reset" => alone(arguments, :reset)
     "sensor" => parse_sensor(arguments)
     "heater" => parse_heater(arguments)
