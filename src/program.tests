@@ -1,6 +1,9 @@
 // These tests drive programs as a caller would.
-import ./bench { Bench }
-import ./helpers { bench_after, send, send_all, tune_at_200 }
+import ./bench { Bench, Heater }
+import ./block { Block, Delay, Lag }
+import ./helpers { Seconds, bench_after, send, send_all, tune_at_200 }
+import ./sensor
+import ./units { Power }
 
 fn progress(edit bench: Bench) -> Text { send(edit bench, "PROGRESS") }
 
@@ -65,8 +68,7 @@ test "the ends of each range are allowed" {
 test "any program is stored as it was typed" (plan: Plan) {
   var bench = Bench()
   segments = plan.segments.map(part => "{part.temperature}/{part.rate}/{part.soak}")
-  expect send(edit bench, "PROGRAM {plan.band} {segments.join(" ")}")
-    == "OK band={plan.band} segments={segments.join(",")}"
+  expect send(edit bench, line_for(plan)) == "OK band={plan.band} segments={segments.join(",")}"
 }
 
 test "a program can be stored during a fault or a tuning run, and doesn't disturb it" {
@@ -125,6 +127,30 @@ test "RUN keeps a target that's exactly the band from the reading, and no furthe
   (before, after) = each(("25", "25.00"), ("25.01", "20.00"), ("15", "15.00"), ("14.99", "20.00"))
   var bench = bench_after(["TARGET {before}", "PROGRAM 5 100/1/0"])
   expect send(edit bench, "RUN").contains(" target={after} ")
+}
+
+test "exactly the band away is within it, and a ramp waits only for a reading that trails" {
+  (target, reading, waited): (Target, Reading, Int) = each(
+    // on the way up
+    (50, 45, 0),
+    (50, 44.99, 1),
+    (50, 90, 0),
+    // on the way down
+    (150, 155, 0),
+    (150, 155.01, 1),
+    (150, 110, 0),
+    // soaking
+    (100, 95, 0),
+    (100, 94.99, 1),
+    (100, 105, 0),
+    (100, 105.01, 1),
+  )
+  var running =
+    Program(Plan { band: 5, segments: [Segment { temperature: 100, rate: 60, soak: 9 }] })
+  _ = running.start(target, target)
+  moved = (running.advance(target, reading) - target).abs()
+  expect running.waited == waited
+  expect moved + Degrees(running.soaked + waited) == 1
 }
 
 test "from a reading over 400 a ramp begins at 400, and waits for the block to cool" {
@@ -247,4 +273,180 @@ test "other commands work as ever while a program runs" {
   expect send(edit bench, "POWER 5") == "ERR not_manual"
   send_all(edit bench, ["AUTO", "GAINS 1 0.01 2", "ACCEPT", "PROGRAM", "SENSOR noisy", "STEP 5"])
   expect progress(edit bench) == "OK program=running segment=1 soaked=5 waited=0"
+}
+
+// ## Against a plain model
+
+// The rules as the ticket words them. It's told the readings and the faults, and works out the
+// rest.
+type Model {
+  plan: Plan,
+  state: Str = "ready",
+  segment: Int = 1,
+  soaked: Int = 0,
+  waited: Int = 0,
+  target: Degrees = 20,
+  ramp_start: Degrees = 20,
+  moves: Int = 0,
+}
+
+fn Model.make_ready(edit self) { self = Model { plan: @plan, target: @target } }
+
+fn Model.begin_ramp(edit self) {
+  @ramp_start = @target
+  @moves = 0
+}
+
+fn Model.run(edit self, reading: Reading) {
+  if @state == "running" { return }
+  if @state != "paused" { @make_ready() }
+  if reading < @target - @plan.band or reading > @target + @plan.band {
+    @target = min(reading, 400)
+  }
+
+  @begin_ramp()
+  @state = "running"
+}
+
+fn Model.pass_second(edit self, reading: Reading) {
+  Segment { temperature, rate, soak } = @plan.segments[@segment - 1]
+  if @target != temperature {
+    direction = if temperature > @ramp_start { 1 } else { -1 }
+    if (@target - reading) * direction > @plan.band {
+      @waited += 1
+    } else {
+      @moves += 1
+      gone = min(Degrees.units(rate.units * @moves / 60), (temperature - @ramp_start).abs())
+      @target = @ramp_start + gone * direction
+    }
+  } else if @soaked < soak {
+    if temperature - @plan.band <= reading <= temperature + @plan.band {
+      @soaked += 1
+    } else {
+      @waited += 1
+    }
+  }
+
+  if @target != temperature or @soaked < soak { return }
+  if @segment == @plan.segments.size {
+    @state = "done"
+  } else {
+    @segment += 1
+    @soaked = 0
+    @begin_ramp()
+  }
+}
+
+// Few segments and short soaks, so that a script gets through its segments.
+type ShortSoak = Int where 0 <= it <= 40
+type Leg = (Temperature, Rate, ShortSoak)
+type Legs = List<Leg> where 1 <= it.size <= 4
+type NarrowBand = Band where it <= 30
+
+type Action =
+  | run
+  | pause
+  | stop
+  | store(NarrowBand, Legs)
+  | manual(Power)
+  | auto
+  | target(Target)
+  | tune
+  | sensor(sensor.Condition)
+  | heater(Heater)
+  | recover
+
+fn plan_of(band: Band, legs: Legs) -> Plan {
+  Plan {
+    band,
+    segments: legs.map(((temperature, rate, soak)) => Segment { temperature, rate, soak }),
+  }
+}
+
+fn line_for(plan: Plan) -> Text {
+  segments = plan.segments.map(part => "{part.temperature}/{part.rate}/{part.soak}")
+  "PROGRAM {plan.band} {segments.join(" ")}"
+}
+
+// Sends the line, and returns whether it was accepted, which it must be unless there's a refusal.
+fn expect_answer(edit bench: Bench, line: Str, refusal: Str?) -> Bool {
+  reply = send(edit bench, line)
+  if refusal is some(reason) {
+    expect reply == "ERR {reason}"
+  } else {
+    expect reply.starts_with("OK")
+  }
+
+  refusal is none
+}
+
+fn act(edit bench: Bench, edit model: Model, action: Action) {
+  tuning: Str? = if bench.controller.mode is :tuning(_, _) { "tuning" } else { none }
+  busy: Str? = if bench.controller.mode is :faulted(_) { "faulted" } else { tuning }
+  running: Str? = if model.state == "running" { "running" } else { none }
+  is_under_way = model.state == "running" or model.state == "paused"
+  idle: Str? = if is_under_way { none } else { "not_running" }
+  match action {
+    :run => if expect_answer(edit bench, "RUN", busy) { model.run(bench.sensor.last) }
+    :pause => if expect_answer(edit bench, "PAUSE", idle) { model.state = "paused" }
+    :stop => if expect_answer(edit bench, "STOP", idle) { model.make_ready() }
+    :store(band, legs) => {
+      plan = plan_of(band, legs)
+      if expect_answer(edit bench, line_for(plan), if is_under_way { "running" } else { none }) {
+        model = Model { plan, target: model.target }
+      }
+    }
+    :manual(power) => if expect_answer(edit bench, "MANUAL", busy) {
+      send_all(edit bench, ["POWER {power}"])
+      if model.state == "running" { model.state = "paused" }
+    }
+    :auto => _ = expect_answer(edit bench, "AUTO", busy)
+    :target(target) => if expect_answer(edit bench, "TARGET {target}", tuning else running) {
+      model.target = target
+    }
+    :tune => _ = expect_answer(edit bench, "TUNE", busy else running)
+    :sensor(condition) => send_all(edit bench, ["SENSOR {condition.name}"])
+    :heater(condition) => send_all(edit bench, ["HEATER {condition.name}"])
+    :recover => for line in ["SENSOR ok", "HEATER ok", "RESET", "ABORT"] {
+      _ = send(edit bench, line)
+    }
+  }
+}
+
+fn expect_agreement(edit bench: Bench, model: Model) {
+  expect bench.controller.target == model.target
+  expect progress(edit bench)
+    == "OK program={model.state} segment={model.segment} soaked={model.soaked} waited={model.waited}"
+  if model.state == "running" { expect bench.controller.mode is :automatic(_) }
+}
+
+// The Bool says whether RUN follows the action, since most actions would otherwise leave it idle.
+test "programs agree with a plain model, whatever is sent and whatever breaks" (
+  lag: Lag,
+  delay: Delay,
+  band: NarrowBand,
+  legs: Legs,
+  script: List<(Seconds, Action, Bool)>,
+) {
+  var bench = Bench(Block(lag, delay)), model = Model { plan: plan_of(band, legs) }
+  send_all(edit bench, ["GAINS 2 0.02 10", line_for(model.plan)])
+  act(edit bench, edit model, :run)
+  for (seconds, action, is_run_again) in script + [(120, :recover, true), (120, :run, false)] {
+    for _ in 0..seconds {
+      bench.run(1)
+      if model.state == "running" {
+        if bench.controller.mode is :faulted(_) {
+          model.state = "paused"
+        } else {
+          model.pass_second(bench.sensor.last)
+        }
+      }
+
+      expect_agreement(edit bench, model)
+    }
+
+    act(edit bench, edit model, action)
+    if is_run_again { act(edit bench, edit model, :run) }
+    expect_agreement(edit bench, model)
+  }
 }
