@@ -123,6 +123,38 @@ test "a tuning run goes on after its caller has left" with scenarios {
   })
 }
 
+test "the clock runs a program to its end after its caller has left" with scenarios {
+  with_server(["--speed", "100"], () => {
+    expect send("a", "PROGRAM 400 80/60/100\nRUN\n").contains(" mode=auto ")
+    close("a")
+    wait(2s)
+    expect send("b", "PROGRESS\n") == "OK program=done segment=1 soaked=100 waited=0\n"
+  })
+}
+
+test "clients that run a program at once start it once, and only one of them stops it"
+    with scenarios {
+  with_server(["--speed", "0"], () => {
+    _ = send("a", "PROGRAM 5 20/1/600\n")
+    _ = simulate(only: [], () => tasks.map_index(3, i => send("client-{i}", "RUN\nSTEP 10\n")))
+    expect send("a", "PROGRESS\n") == "OK program=running segment=1 soaked=30 waited=0\n"
+
+    replies = tasks.map_index(3, i => send("client-{i}", "STOP\n"))
+    expect replies.count(reply => reply.starts_with("OK time=30 mode=auto ")) == 1
+    expect replies.count(reply => reply == "ERR not_running\n") == 2
+  })
+}
+
+test "a program that's stored as another client sends RUN is either run or refused" with scenarios {
+  with_server(["--speed", "0"], () => {
+    _ = send("a", "PROGRAM 400 30/600/9\n")
+    lines: List<Str> = ["RUN", "PROGRAM 400 40/600/9"]
+    replies = simulate(only: [], () => tasks.map_index(2, i => send("client-{i}", "{lines[i]}\n")))
+    target = if replies[1] == "ERR running\n" { 30 } else { 40 }
+    expect send("a", "STEP 5\n").contains(" mode=auto target={target}.00 ")
+  })
+}
+
 test "neither the clock nor a refused line accepts a proposal" with scenarios {
   with_server(["--speed", "100"], () => {
     factory = "OK kp=0.5000 ki=0.0030 kd=0.0000\n"
@@ -152,13 +184,14 @@ test "the clock doesn't mend a loose sensor" with scenarios {
 const sample_lines: List<Text> = [
   "TARGET 120", "POWER 60", "AUTO", "MANUAL", "GAINS 1 0.01 2", "TUNE", "ABORT", "ACCEPT", "RESET",
   "SENSOR ok", "SENSOR noisy", "SENSOR open", "SENSOR stuck", "SENSOR loose", "HEATER ok",
-  "HEATER dead", "STEP 7", "POWER 101", "ACCEPT now", "HEAT",
+  "HEATER dead", "STEP 7", "POWER 101", "ACCEPT now", "HEAT", "PROGRAM 5 30/60/5", "RUN", "PAUSE",
+  "STOP",
 ]
 
 // Sends a line between others that show the bench, and compares the replies with a bench that has
 // had only the same lines and the same seconds.
 fn expect_same_reply(edit alone: Bench, line: Str) {
-  lines: List<Str> = ["STATUS", "GAINS", "PROPOSAL", "TREND 1", line]
+  lines: List<Str> = ["STATUS", "GAINS", "PROPOSAL", "PROGRESS", "TREND 1", line]
   replies = send("a", "{lines.join("\n")}\n")
   close("a")
   while alone.time < time_in(replies) { alone.run(1) }
@@ -171,7 +204,7 @@ fn expect_same_reply(edit alone: Bench, line: Str) {
 
 test "the clock and the connections do nothing to the bench but pass time and run lines"
     with scenarios {
-  start: List<Text> = ["TARGET 200", "TUNE", "STEP 400", "POWER 45"]
+  start: List<Text> = ["TARGET 200", "TUNE", "STEP 400", "POWER 45", "PROGRAM 5 190/60/5"]
   lines = start + [each(sample_lines), each(sample_lines), "STATUS"]
   with_server(["--speed", "100"], () => {
     var alone = Bench()

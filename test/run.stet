@@ -11,6 +11,7 @@ const few_files = 128
 
 fn main() {
   with_server(speed: 0, port => check_largest_requests(port))
+  with_server(speed: 0, port => check_longest_soaks(port))
   with_server(speed: 1000, port => check_tuning_in_real_time(port))
   if Process.system() is not :windows {
     launcher: List<Text> = ["sh", "-c", "ulimit -n {few_files} && exec \"$@\"", "sh"]
@@ -69,6 +70,23 @@ fn check_largest_requests(port: net.Port) {
     if not trend.starts_with("OK 3600\n") or not trend.ends_with(last_sample) {
       panic("wrong trend")
     }
+  }
+}
+
+// The longest line, and eight days of soaking.
+fn check_longest_soaks(port: net.Port) {
+  client = net.connect("127.0.0.1", port)
+  for line in ["PROGRAM 400.00{" 400.00/600.00/86400".repeat(8)}", "RUN"] { _ = ask(client, line) }
+  for _ in 0..8 * 24 { _ = ask(client, "STEP 3600") }
+
+  // The first ramp took 38 seconds.
+  if ask(client, "PROGRESS") != "OK program=running segment=8 soaked=86362 waited=0\n" {
+    panic("wrong progress")
+  }
+
+  _ = ask(client, "STEP 38")
+  if ask(client, "PROGRESS") != "OK program=done segment=8 soaked=86400 waited=0\n" {
+    panic("the program didn't finish")
   }
 }
 
