@@ -4,6 +4,7 @@ import ./block { Block }
 import ./controller { Controller }
 import ./deadline { is_due }
 import ./health { is_healthy }
+import ./program { is_running }
 import ./runaway { has_seen_last_reading, is_contained }
 import ./sensor { Sensor }
 import ./units { Degrees, Power, Reading, Target }
@@ -68,10 +69,15 @@ pub fn Bench.run(edit self, seconds: Step) {
   claim has_not_jumped(old @controller, @controller, seconds)
 
   // **Stored gains.** Time changes no setting, and changes the proposal only as a run settles.
-  claim @controller.gains == old @controller.gains and @controller.target == old @controller.target
+  claim @controller.gains == old @controller.gains
   claim @sensor.condition == old @sensor.condition and @heater == old @heater
   claim @controller.proposal == old @controller.proposal
     or (old @controller.outcome is :running and @controller.outcome is :settled)
+
+  // **Programs.** Time starts no program, and moves the target only while one is running.
+  claim if not is_running(old @controller.program) {
+    @controller.program == old @controller.program and @controller.target == old @controller.target
+  }
 
   // **No false alarm.** A healthy block doesn't get a fault, however long it runs.
   claim if is_healthy(old self) { is_healthy(self) and @controller.mode is not :faulted(_) }

@@ -4,7 +4,7 @@ import ./controller { Mode, Refusal }
 import ./deadline { is_due }
 import ./health { has_working_parts, is_healthy }
 import ./pid { Gains }
-import ./program { Plan, Program }
+import ./program { Plan, Program, is_running }
 import ./protocol { Command }
 import ./runaway { has_seen_last_reading, is_contained }
 import ./tuner { Proposal }
@@ -76,6 +76,7 @@ pub fn run(edit bench: Bench, command: Command) -> Text {
   claim if command is :set_gains(_) | :set_target(_) | :accept {
     succeeds
       == (old bench.controller.mode is not :tuning(_, _)
+        and (command is not :set_target(_) or not is_running(old bench.controller.program))
         and (command is not :accept or old bench.controller.proposal is not none))
   }
 
@@ -84,12 +85,34 @@ pub fn run(edit bench: Bench, command: Command) -> Text {
       and old bench.controller.outcome is :running
       and bench.controller.outcome is :settled)
 
+  // **Programs.** Only RUN starts or resumes one, and it can whenever AUTO could.
+  claim if is_running(bench.controller.program) {
+    is_running(old bench.controller.program) or command is :run_program
+  }
+
+  claim if command is :run_program {
+    bench.controller.power == old bench.controller.power
+      and succeeds
+        == (old bench.controller.mode is :manual | :automatic(_)
+          and old bench.controller.program is not none)
+      and (fails
+        or (is_running(bench.controller.program) and bench.controller.mode is :automatic(_)))
+  }
+
   // **Refusals.** A refused command changes nothing.
   claim if fails { identical(bench, old bench) }
 
   // **No side effects.** Each of these is changed only by its own commands.
-  claim bench.controller.target
-    == if command is :set_target(new) and succeeds { new } else { old bench.controller.target }
+  claim match command {
+    :set_target(new) if succeeds => bench.controller.target == new
+    :run_program if not is_running(old bench.controller.program) => {
+      bench.controller.target == old bench.controller.target
+        or (bench.controller.reading is some(seen) and bench.controller.target == min(seen, 400))
+    }
+    :step(_) if is_running(old bench.controller.program) => true
+    else => bench.controller.target == old bench.controller.target
+  }
+
   claim bench.sensor.condition
     == if command is :set_sensor(new) { new } else { old bench.sensor.condition }
   claim bench.heater == if command is :set_heater(new) { new } else { old bench.heater }
@@ -98,6 +121,7 @@ pub fn run(edit bench: Bench, command: Command) -> Text {
       | :set_power(_)
       | :tune
       | :abort
+      | :run_program
       | :reset
       | :step(_) {
     bench.controller.mode == old bench.controller.mode

@@ -1,6 +1,6 @@
 // The controller. It knows the block only by the readings that it's given, one each second.
 import ./pid { Gains, Loop }
-import ./program { Plan, Program }
+import ./program { Plan, Program, is_running }
 import ./tuner { Proposal, Run }
 import ./units { Power, Reading, Target }
 import ./watchdog { Watchdog }
@@ -72,6 +72,17 @@ pub type Controller {
     @proposal == old @proposal or (old @outcome is :running and @outcome is :settled)
   }
   claim (@mode is :tuning(_, _)) == (@outcome is :running)
+
+  // **Programs.** One runs only in automatic, and only `run_program` starts or resumes it.
+  claim if is_running(@program) { @mode is :automatic(_) }
+  claim every pub method except [run_program] {
+    if is_running(@program) { is_running(old @program) }
+  }
+
+  // **The target.** Only a caller or a running program changes it.
+  claim every pub method except [set_target, run_program] {
+    @target == old @target or is_running(old @program)
+  }
 
   // **Going back.** Unless it faults, a run ends in the mode and at the power that it saved.
   claim every pub method {
@@ -155,7 +166,7 @@ pub fn Controller.switch_to_automatic(edit self) {
 
 pub fn Controller.start_tuning(edit self) {
   // **Going back.** It saves the manual power, or the power that the loop has accumulated.
-  claim succeeds == (old @mode is :manual | :automatic(_))
+  claim succeeds == (old @mode is :manual | :automatic(_) and not is_running(old @program))
   claim if succeeds {
     @mode is :tuning(_, saved)
       and if old @mode is :automatic(running) {
@@ -213,6 +224,16 @@ pub fn Controller.store_program(edit self, take plan: Plan) {
 }
 
 pub fn Controller.run_program(edit self) {
+  // **No jump.** It takes over as `switch_to_automatic` does, but toward the segment's temperature.
+  claim @power == old @power
+  claim if succeeds and old @mode is :manual {
+    @mode is :automatic(started)
+      and @reading is some(seen)
+      and @program is some(begun)
+      and started
+        == Loop.taking_over(@gains, begun.plan.segments[begun.index].temperature, seen, @power)
+  }
+
   @check_ready()
   reading = @reading else panic("with no reading there's a fault")
   edit stored = @program else fail Refusal.no_program

@@ -29,6 +29,8 @@ pub type Program {
 
 pub fn Program.new(take plan: Plan) -> Program { Program { plan } }
 
+pub spec fn is_running(stored: Program?) -> Bool { stored?.state == :running }
+
 pub fn Program.segment(self) -> Segment { @plan.segments[@index] }
 
 fn Program.is_within_band(self, reading: Reading, wanted: Target) -> Bool {

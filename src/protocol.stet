@@ -39,6 +39,11 @@ pub fn parse(line: [u8]) -> Command {
     line.utf8() is some(typed) and typed.lower_ascii().word_list() == ["reset"]
   }
 
+  // **Programs.** Nor is any other read as RUN.
+  claim if succeeds and result is :run_program {
+    line.utf8() is some(typed) and typed.lower_ascii().word_list() == ["run"]
+  }
+
   text = (line.utf8() else fail ParseError.unknown).lower_ascii()
   words = text.words().list()
   verb = words.first() else fail ParseError.unknown
