@@ -4,7 +4,7 @@ import ./block { Block }
 import ./controller { Controller }
 import ./deadline { is_due }
 import ./health { is_healthy }
-import ./program { is_running }
+import ./program { has_soaked_fairly, is_running, total_soaked }
 import ./runaway { has_seen_last_reading, is_contained }
 import ./sensor { Sensor }
 import ./units { Degrees, Power, Reading, Target }
@@ -79,6 +79,9 @@ pub fn Bench.run(edit self, seconds: Step) {
     @controller.program == old @controller.program and @controller.target == old @controller.target
   }
 
+  // **A full soak.** `tick` says which seconds count, and no more count than have passed.
+  claim 0 <= total_soaked(@controller.program) - total_soaked(old @controller.program) <= seconds
+
   // **No false alarm.** A healthy block doesn't get a fault, however long it runs.
   claim if is_healthy(old self) { is_healthy(self) and @controller.mode is not :faulted(_) }
 
@@ -96,6 +99,7 @@ pub fn Bench.run(edit self, seconds: Step) {
 
   for done in 0..seconds {
     invariant has_not_jumped(old @controller, @controller, done)
+    invariant 0 <= total_soaked(@controller.program) - total_soaked(old @controller.program) <= done
 
     spec before = self
     @tick()
@@ -131,6 +135,13 @@ fn Bench.tick(edit self) {
   }
 
   claim @follows(old self)
+
+  // **A full soak.** A second is judged by what the sensor gave in that second.
+  claim has_soaked_fairly(
+    old @controller.program,
+    @controller.program,
+    if @sensor.condition is :open { none } else { @sensor.last },
+  )
 
   @time += 1
   @block.heat(if @heater is :dead { 0 } else { @controller.power })

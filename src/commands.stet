@@ -4,7 +4,7 @@ import ./controller { Mode, Refusal }
 import ./deadline { is_due }
 import ./health { has_working_parts, is_healthy }
 import ./pid { Gains }
-import ./program { Plan, Program, is_running }
+import ./program { Plan, Program, has_kept_place, is_at_start, is_running, total_soaked }
 import ./protocol { Command }
 import ./runaway { has_seen_last_reading, is_contained }
 import ./tuner { Proposal }
@@ -97,6 +97,16 @@ pub fn run(edit bench: Bench, command: Command) -> Text {
           and old bench.controller.program is not none)
       and (fails
         or (is_running(bench.controller.program) and bench.controller.mode is :automatic(_)))
+  }
+
+  // **A full soak.** Only time takes a program any further. Other commands keep its place, or take
+  // it back to its start.
+  spec earlier = old bench.controller.program
+  claim match command {
+    :step(seconds) => 0 <= total_soaked(bench.controller.program) - total_soaked(earlier) <= seconds
+    :store_program(_) | :stop_program if succeeds => is_at_start(bench.controller.program)
+    :run_program if succeeds and earlier?.state == :done => is_at_start(bench.controller.program)
+    else => has_kept_place(earlier, bench.controller.program)
   }
 
   // **Refusals.** A refused command changes nothing.

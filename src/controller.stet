@@ -1,6 +1,6 @@
 // The controller. It knows the block only by the readings that it's given, one each second.
 import ./pid { Gains, Loop }
-import ./program { Plan, Program, is_running }
+import ./program { Plan, Program, has_soaked_fairly, is_running }
 import ./tuner { Proposal, Run }
 import ./units { Power, Reading, Target }
 import ./watchdog { Watchdog }
@@ -318,6 +318,9 @@ pub fn Controller.sample(edit self, measured: Reading?) {
   // **No rise.** The watchdog counts every second, in every mode, up to 3,000 percent-seconds.
   // A reading that's too low is a fault at once.
   claim @has_watched(old self, measured)
+
+  // **A full soak.** The program is given this second's reading, and is given it once.
+  claim has_soaked_fairly(old @program, @program, measured)
 
   // A run is called settled only if its own latest swings were regular.
   claim if old @mode is :tuning(run, _) and @outcome is :settled {

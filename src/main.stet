@@ -18,6 +18,9 @@ import ./commands
 claim never uses controller.Controller.reset except [commands.run]
 claim never uses commands.run except [talk.respond]
 
+// **A full soak.** A program is only advanced by a simulated second.
+claim never uses controller.Controller.sample except [Bench.tick]
+
 // **No other way in.** The rules are proved of `commands.run` and `Bench.run`. These two functions
 // each claim to hand the bench to one of those and do no more, and nothing else can reach it.
 claim never uses Shared except [talk.respond, clock.advance]

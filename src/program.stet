@@ -26,10 +26,56 @@ pub type Program {
   pub readonly waited: Int = 0,   // seconds, in all segments
   remainder: Remainder = 0,
 } where index < plan.segments.size
+  claim @soaked <= @plan.segments[@index].soak
+  claim if @state is :ready { @index == 0 and @soaked == 0 and @waited == 0 }
+
+  // **A full soak.** It isn't done until its last segment has had all of its seconds.
+  claim if @state is :done {
+    @index == @plan.segments.size - 1 and @soaked == @plan.segments[@index].soak
+  }
 
 pub fn Program.new(take plan: Plan) -> Program { Program { plan } }
 
 pub spec fn is_running(stored: Program?) -> Bool { stored?.state == :running }
+
+// **A full soak.** Whether one second has been counted fairly. It counts only if it had a reading
+// within the band, a segment is left only with a full count, and the next begins with none.
+pub spec fn has_soaked_fairly(before: Program?, after: Program?, measured: Reading?) -> Bool {
+  earlier = before else return after is none
+  later = after else return false
+  segment = earlier.plan.segments[earlier.index]
+  band = earlier.plan.band
+  is_in_band = measured is some(reading)
+    and segment.temperature - band <= reading <= segment.temperature + band
+  earned = earlier.soaked + if earlier.state is :running and is_in_band { 1 } else { 0 }
+  later.plan == earlier.plan
+    and if later.index == earlier.index {
+      earlier.soaked <= later.soaked <= earned
+    } else {
+      later.index == earlier.index + 1 and earned >= segment.soak and later.soaked == 0
+    }
+}
+
+// The seconds of soaking that it's been credited with, in all of its segments.
+pub spec fn total_soaked(stored: Program?) -> Int {
+  program = stored else return 0
+  program.plan.segments[..program.index].sum(segment => segment.soak) + program.soaked
+}
+
+// Whether it's the same plan, at the same segment and counts, and done only if it was before.
+pub spec fn has_kept_place(before: Program?, after: Program?) -> Bool {
+  earlier = before else return after is none
+  after is some(later)
+    and later.plan == earlier.plan
+    and (later.index, later.soaked, later.waited) == (earlier.index, earlier.soaked, earlier.waited)
+    and (later.state is :done) == (earlier.state is :done)
+}
+
+pub spec fn is_at_start(stored: Program?) -> Bool {
+  stored is some(program)
+    and (program.index, program.soaked, program.waited) == (0, 0, 0)
+    and program.state is not :done
+}
 
 pub fn Program.segment(self) -> Segment { @plan.segments[@index] }
 
@@ -57,6 +103,27 @@ pub fn Program.stop(edit self) { self = Program(@plan) }
 
 // Spends a second on the segment, if it's running. Returns the target for the loop.
 pub fn Program.advance(edit self, target: Target, reading: Reading) -> Target {
+  spec goal = old @plan.segments[old @index]
+  claim has_soaked_fairly(old self, self, reading)
+
+  // A good second of a soak is never lost, and a segment ends as soon as nothing is left of it.
+  claim if old @state is :running {
+    is_good = target == goal.temperature and (reading - target).abs() <= old @plan.band
+    earned = min(old @soaked + if is_good { 1 } else { 0 }, goal.soak)
+    if result == goal.temperature and earned == goal.soak {
+      @index > old @index or @state is :done
+    } else {
+      @index == old @index and @state is :running and @soaked == earned
+    }
+  }
+
+  // **No overshoot.** The target moves only toward the temperature, at no more than the rate, and
+  // never gets further ahead of a reading that's already more than the band behind.
+  claim min(target, goal.temperature) <= result <= max(target, goal.temperature)
+  claim (result - target).units.abs() <= goal.rate.units.ceil_div(60)
+  claim if reading < target - old @plan.band { result <= target }
+  claim if reading > target + old @plan.band { result >= target }
+
   if @state is not :running { return target }
 
   segment = @segment()
@@ -72,6 +139,8 @@ pub fn Program.advance(edit self, target: Target, reading: Reading) -> Target {
 }
 
 fn Program.ramp(edit self, target: Target, reading: Reading) -> Target {
+  proved require @state is :running
+
   goal = @segment().temperature
   is_rising = target < goal
   trailing = if is_rising { target - reading } else { reading - target }
@@ -88,6 +157,8 @@ fn Program.ramp(edit self, target: Target, reading: Reading) -> Target {
 }
 
 fn Program.end_segment(edit self) {
+  proved require @state is :running and @soaked == @segment().soak
+
   if @index + 1 == @plan.segments.size {
     @state = :done
   } else {
