@@ -1,7 +1,8 @@
 # Self Tuning Temperature Controller
 
 A TCP server that plays a panel temperature controller and the heater block that it regulates. You
-can set targets, take manual control, have it tune itself, and break its sensor to see what it does.
+can set targets, take manual control, have it tune itself, run ramp-and-soak programs, and break its
+sensor to see what it does.
 
     stet build
     tmp/main --listen 127.0.0.1:9000 --speed 0
@@ -149,15 +150,33 @@ is `done`, and the loop holds that temperature. In `PROGRESS`, `soaked` is this 
 heater stays on.** `MANUAL` or a fault pauses a program too, and only `RUN` resumes it. While it's
 running, `TARGET` and `TUNE` get `ERR running`. While it's running or paused, so does storing a program.
 
+**Sluggish gains make a program wait,** and waiting has no time limit. A loop trails a moving target,
+and a ramp goes only as fast as the loop can keep within the band. `PROGRAM 5 120/20/300` waits 18
+seconds on the default block once it's tuned at 200, but 1,262 with the factory gains. With a `ki` of 0
+it may wait for ever. If `waited` keeps growing, tune the loop, widen the band or lower the rate.
+
+**A soak goes by the reading,** and not by the block. A sensor that sticks within the band keeps the
+count going unless it leads to a fault.
+
 ## What's proved
-- Any command that switches between manual and automatic leaves the power exactly as it was.
+- Any command that switches between manual and automatic, `RUN` too, leaves the power as it was.
   Manual then holds it until `POWER` or `TUNE`. Automatic moves it by at most half a point in the
   first second, one point in the next, and so on, whatever the gains and the target. In either mode a
   fault turns it off.
 - Unless `ki` is 0, `AUTO` from below the target starts with no more accumulated power than holds the
   reading, and from above it with no less, as far as the heater's range allows. At the target, or at
   just the power that holds the reading, it starts with the manual power. The peaks that follow are
-  only tested.
+  only tested. `RUN` from manual starts the loop in the same way, toward the segment's temperature.
+- A program never finishes a segment until as many of its seconds as the soak asks for have had a
+  reading within the band of its temperature, whatever is sent and whatever breaks. They needn't be in
+  a row. No command but `STEP` adds to the count or moves on to a later segment.
+- While a program runs with the target at the temperature, every second within the band does count,
+  and the segment ends as soon as its count is full.
+- Only `RUN` starts or resumes a program, and it works whenever one is stored and `AUTO` would work. A
+  program runs only in automatic, so never during a fault or a tuning run.
+- A running program moves the target only toward the segment's temperature and never past it, by at
+  most a second's worth of the rate, rounded up to a hundredth. It doesn't move the target further
+  from a reading that trails by more than the band.
 - The rate that `kd` acts on gets at least a quarter nearer to the reading's real rate each second,
   so it comes to nothing while the reading is still. Working out the power from it is only tested.
 - Only `GAINS` and `ACCEPT` change the gains in use, and they're refused during a tuning run. The
@@ -181,9 +200,9 @@ running, `TARGET` and `TUNE` get `ERR running`. While it's running or paused, so
   it allows more than the 420 degrees that full power holds.
 - A healthy block never gets a fault, whatever its lag and delay and however it's driven, even with a
   noisy sensor. Healthy means that both parts have worked ever since the start or the last `RESET`.
-- A command that the controller refuses changes nothing. Only `TARGET` changes the target, and only
-  `SENSOR` and `HEATER` break or mend a part.
-- The server's own arithmetic and indexes stay in range, apart from the 64-bit count of seconds. That
+- A command that the controller refuses changes nothing. Only `TARGET`, `RUN` and a running program
+  change the target, and only `SENSOR` and `HEATER` break or mend a part.
+- The server's own arithmetic and indexes stay in range, apart from the 64-bit counts of seconds. That
   proposed gains fit their range is checked on every run.
 
 **Where the proofs stop.** They cover a command once it has been parsed, and each simulated second.
@@ -191,10 +210,11 @@ The compiler checks that only two short functions reach the controller, `talk.re
 and `clock.advance` for time. It's proved that they do nothing to it but run the caller's latest line,
 or the seconds that are passed, and that a line that's refused or can't be parsed changes nothing. How
 many seconds the clock passes, and that a line isn't run twice, are only tested. Of the parser, it's
-proved only that no line but `RESET` is read as a reset. Going back after a run is proved of the
-controller, and that `TUNE`, `ABORT` and `STEP` add nothing to it is tested. The temperatures are
-those of the simulated block. src/health.stet, src/runaway.stet and src/deadline.stet have the arguments
-about a healthy block, a broken sensor and how soon a loose one is noticed.
+proved only that no other line is read as `RESET` or as `RUN`. Going back after a run is proved of the
+controller, and that `TUNE`, `ABORT` and `STEP` add nothing to it is tested. What a program does is
+proved of each second, and that the controller uses the target that it gives is tested. The
+temperatures are those of the simulated block. src/health.stet, src/runaway.stet and src/deadline.stet
+have the arguments about a healthy block, a broken sensor and how soon a loose one is noticed.
 
 ## What's only tested
 - How soon a stuck sensor, a loose one below 50 or a dead heater is noticed, and the peaks in the
@@ -206,6 +226,9 @@ about a healthy block, a broken sensor and how soon a loose one is noticed.
   when a part has just been mended.
 - That the PID loop reaches its target, and that tuned gains overshoot by at most 5 degrees from cold
   and 0% power, or after a takeover that's in time.
-- That the whole server answers any two of twenty sample lines just as a bench on its own does.
+- That programs agree with a plain model of their rules, second by second. That covers a ramp's exact
+  distance, when `RUN` takes the reading as its target, `waited`, `PAUSE`, `STOP` and their refusals,
+  and that the program that's stored is the one that was typed.
+- That the whole server answers any two of 24 sample lines just as a bench on its own does.
 - The block's curve, the clock, the flags, reading commands and wording replies, the trend, and
   callers who act at the same time or find the server full.

@@ -170,6 +170,29 @@ test "RUN takes over from a warm-up by hand without a jump or an overshoot" {
   expect bench.recent_samples(900).all(sample => sample.block <= 151)
 }
 
+// README.md has these figures.
+test "sluggish gains make a program wait, and with no ki it may never finish" {
+  (gains, expected): (List<Text>, Str) = each(
+    (tune_at_200, "OK program=done segment=1 soaked=300 waited=18"),
+    ([], "OK program=done segment=1 soaked=300 waited=1262"),
+    (["GAINS 2 0 0"], "OK program=running segment=1 soaked=0 waited=3464"),
+  )
+  var bench = bench_after(gains + ["PROGRAM 5 120/20/300", "RUN", "STEP 3600"])
+  expect progress(edit bench) == expected
+}
+
+test "a wide band keeps an old target, however far that is from the program" {
+  var bench = bench_after(["TARGET 300", "PROGRAM 400 50/1/60", "RUN"])
+  expect send(edit bench, "STEP 900").contains(" target=285.00 reading=286.02 ")
+}
+
+test "a soak goes by the reading, even from a stuck sensor on a block that has gone cold" {
+  var bench = soaking()
+  send_all(edit bench, ["SENSOR stuck", "HEATER dead", "STEP 600"])
+  expect progress(edit bench) == "OK program=done segment=1 soaked=600 waited=0"
+  expect bench.block.temperature() < 30
+}
+
 // ## Interrupting
 
 test "MANUAL pauses a soak, and RUN ramps back to it and keeps its count" {
