@@ -171,7 +171,7 @@ count going unless it leads to a fault.
   reading within the band of its temperature, whatever is sent and whatever breaks. They needn't be in
   a row. No command but `STEP` adds to the count or moves on to a later segment.
 - While a program runs with the target at the temperature, every second within the band does count,
-  and the segment ends as soon as its count is full.
+  and the segment ends as soon as its count is full. A fault pauses it, and that second isn't counted.
 - Only `RUN` starts or resumes a program, and it works whenever one is stored and `AUTO` would work. A
   program runs only in automatic, so never during a fault or a tuning run.
 - A running program moves the target only toward the segment's temperature and never past it, by at
@@ -211,10 +211,10 @@ and `clock.advance` for time. It's proved that they do nothing to it but run the
 or the seconds that are passed, and that a line that's refused or can't be parsed changes nothing. How
 many seconds the clock passes, and that a line isn't run twice, are only tested. Of the parser, it's
 proved only that no other line is read as `RESET` or as `RUN`. Going back after a run is proved of the
-controller, and that `TUNE`, `ABORT` and `STEP` add nothing to it is tested. What a program does is
-proved of each second, and that the controller uses the target that it gives is tested. The
-temperatures are those of the simulated block. src/health.stet, src/runaway.stet and src/deadline.stet
-have the arguments about a healthy block, a broken sensor and how soon a loose one is noticed.
+controller, and that `TUNE`, `ABORT` and `STEP` add nothing to it is tested. So too for how a program moves
+the target and that it loses no second. The temperatures are those of the simulated block.
+src/health.stet, src/runaway.stet and src/deadline.stet have the arguments about a healthy block, a
+broken sensor and how soon a loose one is noticed.
 
 ## What's only tested
 - How soon a stuck sensor, a loose one below 50 or a dead heater is noticed, and the peaks in the

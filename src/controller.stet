@@ -1,6 +1,6 @@
 // The controller. It knows the block only by the readings that it's given, one each second.
 import ./pid { Gains, Loop }
-import ./program { Plan, Program, has_soaked_fairly, is_running }
+import ./program { Plan, Program, has_kept_place, has_soaked_fairly, is_running }
 import ./tuner { Proposal, Run }
 import ./units { Power, Reading, Target }
 import ./watchdog { Watchdog }
@@ -321,6 +321,17 @@ pub fn Controller.sample(edit self, measured: Reading?) {
 
   // **A full soak.** The program is given this second's reading, and is given it once.
   claim has_soaked_fairly(old @program, @program, measured)
+
+  // A running program has every second, and sets the target. A fault pauses it where it was.
+  claim if old @program is some(before) and before.state is :running {
+    @program is some(after)
+      and if @mode is not :faulted(_) and measured is some(reading) {
+        after.has_kept_going(before, old @target, @target, reading)
+          and before.allows_move(old @target, @target, reading)
+      } else {
+        after.state is :paused and has_kept_place(before, after) and @target == old @target
+      }
+  }
 
   // A run is called settled only if its own latest swings were regular.
   claim if old @mode is :tuning(run, _) and @outcome is :settled {

@@ -101,28 +101,43 @@ pub fn Program.stop(edit self) { self = Program(@plan) }
 
 // ## Each second
 
+// Whether a good second of a soak was counted, and the segment ended if nothing was left of it.
+pub spec fn Program.has_kept_going(
+  self,
+  before: Program,
+  from: Target,
+  to: Target,
+  reading: Reading,
+) -> Bool {
+  goal = before.plan.segments[before.index]
+  is_good = from == goal.temperature and (reading - from).abs() <= before.plan.band
+  earned = min(before.soaked + if is_good { 1 } else { 0 }, goal.soak)
+  if to == goal.temperature and earned == goal.soak {
+    @index > before.index or @state is :done
+  } else {
+    @index == before.index and @state is :running and @soaked == earned
+  }
+}
+
+// **No overshoot.** The target moves only toward the temperature, at no more than the rate, and
+// never gets further ahead of a reading that's already more than the band behind.
+pub spec fn Program.allows_move(self, from: Target, to: Target, reading: Reading) -> Bool {
+  goal = @plan.segments[@index]
+  min(from, goal.temperature) <= to <= max(from, goal.temperature)
+    and (to - from).units.abs() <= goal.rate.units.ceil_div(60)
+    and (reading >= from - @plan.band or to <= from)
+    and (reading <= from + @plan.band or to >= from)
+}
+
 // Spends a second on the segment, if it's running. Returns the target for the loop.
 pub fn Program.advance(edit self, target: Target, reading: Reading) -> Target {
-  spec goal = old @plan.segments[old @index]
   claim has_soaked_fairly(old self, self, reading)
-
-  // A good second of a soak is never lost, and a segment ends as soon as nothing is left of it.
   claim if old @state is :running {
-    is_good = target == goal.temperature and (reading - target).abs() <= old @plan.band
-    earned = min(old @soaked + if is_good { 1 } else { 0 }, goal.soak)
-    if result == goal.temperature and earned == goal.soak {
-      @index > old @index or @state is :done
-    } else {
-      @index == old @index and @state is :running and @soaked == earned
-    }
+    @has_kept_going(old self, target, result, reading)
+      and (old self).allows_move(target, result, reading)
+  } else {
+    self == old self and result == target
   }
-
-  // **No overshoot.** The target moves only toward the temperature, at no more than the rate, and
-  // never gets further ahead of a reading that's already more than the band behind.
-  claim min(target, goal.temperature) <= result <= max(target, goal.temperature)
-  claim (result - target).units.abs() <= goal.rate.units.ceil_div(60)
-  claim if reading < target - old @plan.band { result <= target }
-  claim if reading > target + old @plan.band { result >= target }
 
   if @state is not :running { return target }
 
