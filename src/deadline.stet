@@ -75,7 +75,7 @@ proof fn falls_behind_in_time(floor: Int, reading: Int) {
     unfold ends_behind(low, first, 29) 30
   }
 
-  lifting_only_helps(low, max(cooled(floor), low), first, 4)
-  lifting_only_helps(low, max(cooled(floor), low), first, 9)
-  lifting_only_helps(low, max(cooled(floor), low), first, 29)
+  lifting_only_helps(low, max(cooled(floor), low), first, 4)   // from 200
+  lifting_only_helps(low, max(cooled(floor), low), first, 9)   // from 100
+  lifting_only_helps(low, max(cooled(floor), low), first, 29)  // from 50
 }
