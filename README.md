@@ -211,10 +211,10 @@ and `clock.advance` for time. It's proved that they do nothing to it but run the
 or the seconds that are passed, and that a line that's refused or can't be parsed changes nothing. How
 many seconds the clock passes, and that a line isn't run twice, are only tested. Of the parser, it's
 proved only that no other line is read as `RESET` or as `RUN`. Going back after a run is proved of the
-controller, and that `TUNE`, `ABORT` and `STEP` add nothing to it is tested. So too for how a program moves
-the target and that it loses no second. The temperatures are those of the simulated block.
-src/health.stet, src/runaway.stet and src/deadline.stet have the arguments about a healthy block, a
-broken sensor and how soon a loose one is noticed.
+controller, and that `TUNE`, `ABORT` and `STEP` add nothing to it is tested. The same goes for how a
+program takes over, moves the target and counts every good second. The temperatures are those of the
+simulated block. src/health.stet, src/runaway.stet and src/deadline.stet have the arguments about a
+healthy block, a broken sensor and how soon a loose one is noticed.
 
 ## What's only tested
 - How soon a stuck sensor, a loose one below 50 or a dead heater is noticed, and the peaks in the
