@@ -1,9 +1,11 @@
 # Notes
 
 ## Open questions about the spec
-- **Should `RUN` keep an old target when the band is wide?** Taken as yes, as the ticket words it. So
-  on a cold block, `TARGET 300`, `PROGRAM 400 50/1/60`, `RUN` ramps down from 300, and heats the block
-  far past anything in the program. Setting the target before `RUN` avoids it.
+- **What should a takeover from above the limit do?** The ticket allows no more power than the limit in
+  automatic, and rule 1 allows no jump. Rule 1 wins, for just the one second that it covers. So
+  `LIMIT 30`, `POWER 80`, `AUTO` (or `RUN`) gives 80.00, then 79.50, and then 30.00. A limit that's set
+  between the switch and its first second waits likewise. Easing all the way down would be smoother, but
+  would stay above the limit for up to 20 seconds.
 
 ## Rules that must always hold
 1. Switching between manual and automatic never makes the power jump, by `RUN` either. A jump is any
@@ -25,10 +27,12 @@
    for the whole number of seconds in its soak, whatever I send and whatever breaks.
 10. Only `RUN` starts or resumes a program, and only `TARGET`, `RUN` and a running program change the
     target.
+11. The loop never raises the power above my limit.
+12. Only `LIMIT` changes the limit.
 
 ## Other rules
-- Gains and the program live in memory. A restart is a new bench: a cold block, the factory gains, no
-  program and no fault.
+- Gains, the limit and the program live in memory. A restart is a new bench: a cold block, the factory
+  gains, a limit of 100, no program and no fault.
 - A run that settles only proposes its gains. They aren't used until `ACCEPT`.
 - Anyone who can connect may do anything.
 - Noise may spoil a tuning run. About three in four end `irregular` at 200, and nearly all at 100 or
@@ -39,14 +43,18 @@
 - The controller starts in manual at 0%, with a target of 20 and gains of 0.5, 0.003 and 0.
 - After a switch to automatic, the power may move 0.5 points in the first second, 1 in the next, 1.5
   in the third, and so on. Repeating `AUTO` or `MANUAL` does nothing. Once the loop has eased in, a
-  new target or new gains may move the power at once.
+  new target, new gains or a higher limit may move the power at once. A cut to the limit isn't eased,
+  apart from rule 1's second.
+- A lower limit also cuts the loop's accumulated power to it, in the next second. With a `ki` of 0 that
+  power is kept, since nothing could build it up again once the limit was raised.
 - On the default block, tuned at 200, `AUTO` at any reading up to 150 on the way from cold peaks at
   205 or below. `AUTO` goes by the target and the gains that are set when it's sent.
 - A late takeover eases in like any other, so on a fast block `AUTO` from full power can overshoot.
 - During a tuning run, `TUNE`, `AUTO`, `MANUAL`, `RUN`, `POWER`, `TARGET`, `ACCEPT` and setting the
-  gains are refused. The run goes on if its caller leaves.
+  gains or the limit are refused. The run goes on if its caller leaves.
 - A run that ends without a fault goes back to the mode that it began in. Manual gets its earlier
-  power back, and automatic eases in from the power that the loop had accumulated.
+  power back, and automatic eases in from the power that the loop had accumulated, or from the limit if
+  that's lower.
 - A run may use all 3,600 seconds of its hour, and times out in the next one.
 - A proposal stays until another run settles, so `ACCEPT` after a failed run takes the earlier one.
 - A heater that's on or off for less than five seconds is chattering, and that swing isn't regular.
@@ -71,5 +79,7 @@
 - A program goes on if its caller leaves, and any caller may pause or stop it.
 - A segment with no soak ends as its target arrives, wherever the reading is. If the target is there
   already, the segment takes one second, which isn't counted as waiting.
+- `RUN` starts a `ready` or `done` program from the reading (at most 400), whatever the band. Only a
+  `paused` one keeps a target that's within the band.
 - Resuming begins a new ramp, so it drops any part of a hundredth that the old one had built up.
 - `RUN` in automatic leaves the loop as it is, and doesn't ease in again.
