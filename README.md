@@ -134,9 +134,11 @@ is 0.5 to 400 degrees. There are one to eight segments, each `degrees/rate/soak`
 0.01 to 600 degrees a minute, and 0 to 86400 whole seconds.
 
 **Running.** `RUN` starts a `ready` or `done` program afresh, or resumes a `paused` one with its segment
-and counts. A new ramp begins from the target, which first becomes the reading (at most 400) if the
-two are more than the band apart. From manual, the loop takes over as `AUTO` would if the target were
-the segment's temperature. Each second, the program then does one of these:
+and counts. A new ramp begins from the target. On a fresh start, that first becomes the reading (at
+most 400). On resuming, it does so only if the two are more than the band apart. From manual, the loop
+takes over as `AUTO` would if the target were the segment's temperature.
+
+Each second, the program then does one of these:
 - It **ramps,** if the target isn't at the segment's temperature. The target moves at the rate, but
   waits while the reading trails it by more than the band.
 - It **soaks,** otherwise. The second counts if the reading is within the band of the temperature, on

@@ -115,8 +115,8 @@ pub fn run(edit bench: Bench, command: Command) -> Text {
   // **No side effects.** Each of these is changed only by its own commands.
   claim match command {
     :set_target(new) if succeeds => bench.controller.target == new
-    :run_program if not is_running(old bench.controller.program) => {
-      bench.controller.target == old bench.controller.target
+    :run_program if succeeds and not is_running(earlier) => {
+      (earlier?.state == :paused and bench.controller.target == old bench.controller.target)
         or (bench.controller.reading is some(seen) and bench.controller.target == min(seen, 400))
     }
     :step(_) if is_running(old bench.controller.program) => true

@@ -87,10 +87,11 @@ fn Program.is_within_band(self, reading: Reading, wanted: Target) -> Bool {
 
 // Starts afresh, or resumes after a pause. Returns the target that its new ramp begins from.
 pub fn Program.start(edit self, target: Target, reading: Reading) -> Target {
+  keeps_target = @state is :paused and @is_within_band(reading, target)
   if @state is :done { @stop() }
   @state = :running
   @remainder = 0
-  if @is_within_band(reading, target) { target } else { min(reading, 400) }
+  if keeps_target { target } else { min(reading, 400) }
 }
 
 pub fn Program.pause(edit self) {

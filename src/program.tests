@@ -111,7 +111,7 @@ test "each second goes to one ramp or one soak, and a done program runs again" {
 
 test "the slowest ramp moves a hundredth each minute, either way, however often RUN is sent" {
   (goal, after) = each((400, "100.01"), (20, "99.99"))
-  var bench = bench_after(["TARGET 100", "PROGRAM 400 {goal}/0.01/0"])
+  var bench = bench_after(["POWER 20", "STEP 3600", "PROGRAM 400 {goal}/0.01/0"])
   for _ in 0..59 { send_all(edit bench, ["RUN", "STEP 1"]) }
 
   expect send(edit bench, "RUN").contains(" target=100.00 ")
@@ -123,9 +123,16 @@ test "a segment with nothing to do takes one second" {
   expect progress(edit bench) == "OK program=running segment=2 soaked=0 waited=0"
 }
 
-test "RUN keeps a target that's exactly the band from the reading, and no further" {
+test "RUN starts a ready or done program from the reading, whatever the band" {
+  lines: List<Text> = each([], ["RUN", "STOP"], ["RUN", "STEP 1"])
+  var bench =
+    bench_after(["PROGRAM {each(5, 400)} 20/1/0"] + lines + ["TARGET {each(19, 21, 300)}"])
+  expect send(edit bench, "RUN").contains(" target=20.00 ")
+}
+
+test "resuming keeps a target that's exactly the band from the reading, and no further" {
   (before, after) = each(("25", "25.00"), ("25.01", "20.00"), ("15", "15.00"), ("14.99", "20.00"))
-  var bench = bench_after(["TARGET {before}", "PROGRAM 5 100/1/0"])
+  var bench = bench_after(["PROGRAM 5 100/1/0", "RUN", "PAUSE", "TARGET {before}"])
   expect send(edit bench, "RUN").contains(" target={after} ")
 }
 
@@ -181,8 +188,19 @@ test "sluggish gains make a program wait, and with no ki it may never finish" {
   expect progress(edit bench) == expected
 }
 
-test "a wide band keeps an old target, however far that is from the program" {
-  var bench = bench_after(["TARGET 300", "PROGRAM 400 50/1/60", "RUN"])
+test "an old target doesn't make a program with a wide band overheat the block" {
+  var bench = bench_after(tune_at_200 + ["TARGET 300", "PROGRAM 400 50/1/60"])
+  expect send(edit bench, "RUN").contains(" target=20.00 ")
+  expect send(edit bench, "STEP 600").contains(" target=30.00 ")
+  send_all(edit bench, ["PAUSE", "TARGET 35"])
+  expect send(edit bench, "RUN").contains(" target=35.00 reading=29.85 ")
+  bench.run(3000)
+  expect progress(edit bench).starts_with("OK program=done ")
+  expect bench.recent_samples(3600).all(sample => sample.block <= 51)
+}
+
+test "resuming with a wide band keeps the target, however far that is from the program" {
+  var bench = bench_after(["PROGRAM 400 50/1/60", "RUN", "PAUSE", "TARGET 300", "RUN"])
   expect send(edit bench, "STEP 900").contains(" target=285.00 reading=286.02 ")
 }
 
@@ -323,7 +341,7 @@ fn Model.begin_ramp(edit self) {
 fn Model.run(edit self, reading: Reading) {
   if @state == "running" { return }
   if @state != "paused" { @make_ready() }
-  if reading < @target - @plan.band or reading > @target + @plan.band {
+  if @state == "ready" or reading < @target - @plan.band or reading > @target + @plan.band {
     @target = min(reading, 400)
   }
 
