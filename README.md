@@ -57,6 +57,7 @@ otherwise. Degrees and percents may have two decimal places, and gains four.
 | `MANUAL` | Holds the power where it is. |
 | `POWER percent` | Sets the power in manual, from 0 to 100. |
 | `AUTO` | Hands the power to the PID loop, which starts from where it is and eases in. |
+| `LIMIT [percent]` | Replies like `OK limit=62.50`, after setting the loop's power limit if it's given. It runs from 0 to 100, and starts at 100. |
 | `GAINS [kp ki kd]` | Replies with the gains, after setting them if they're given. They run from 0 to 100000, in %/°C, %/°C/s and %·s/°C. |
 | `TUNE` | Starts swinging the block around the target, with the heater full on or off. |
 | `ABORT` | Ends the run early. |

@@ -69,7 +69,7 @@ pub fn Bench.run(edit self, seconds: Step) {
   claim has_not_jumped(old @controller, @controller, seconds)
 
   // **Stored gains.** Time changes no setting, and changes the proposal only as a run settles.
-  claim @controller.gains == old @controller.gains
+  claim @controller.gains == old @controller.gains and @controller.limit == old @controller.limit
   claim @sensor.condition == old @sensor.condition and @heater == old @heater
   claim @controller.proposal == old @controller.proposal
     or (old @controller.outcome is :running and @controller.outcome is :settled)

@@ -109,6 +109,11 @@ pub fn run(edit bench: Bench, command: Command) -> Text {
     else => has_kept_place(earlier, bench.controller.program)
   }
 
+  // **The limit.** Only LIMIT changes it, and that works at any time but during a tuning run.
+  claim bench.controller.limit
+    == if command is :set_limit(new) and succeeds { new } else { old bench.controller.limit }
+  claim if command is :set_limit(_) { fails == (old bench.controller.mode is :tuning(_, _)) }
+
   // **Refusals.** A refused command changes nothing.
   claim if fails { identical(bench, old bench) }
 
@@ -165,11 +170,13 @@ pub fn run(edit bench: Bench, command: Command) -> Text {
   }
 
   match command {
-    :status | :trend(_) | :show_gains | :show_proposal | :show_program | :show_progress => {}
+    :status | :trend(_) => {}
+    :show_limit | :show_gains | :show_proposal | :show_program | :show_progress => {}
     :set_target(target) => bench.controller.set_target(target)
     :automatic => bench.controller.switch_to_automatic()
     :manual => bench.controller.switch_to_manual()
     :set_power(power) => bench.controller.set_power(power)
+    :set_limit(limit) => bench.controller.set_limit(limit)
     :set_gains(gains) => bench.controller.set_gains(gains)
     :tune => bench.controller.start_tuning()
     :abort => bench.controller.abort_tuning()
@@ -185,6 +192,7 @@ pub fn run(edit bench: Bench, command: Command) -> Text {
   }
 
   match command {
+    :show_limit | :set_limit(_) => "OK limit={bench.controller.limit}"
     :show_gains | :set_gains(_) | :accept => "OK {describe_gains(bench.controller.gains)}"
     :show_proposal =>
       "OK {describe_proposal(bench.controller.proposal else fail Refusal.no_proposal)}"

@@ -274,6 +274,8 @@ const other_commands: List<Text> = [
   "MANUAL",
   "POWER 100",
   "AUTO",
+  "LIMIT",
+  "LIMIT 40",
   "GAINS",
   "GAINS 1 1 1",
   "TUNE",
@@ -608,6 +610,43 @@ test "a block that was holding its target doesn't sag after a run" {
     bench.run(1)
     expect (bench.block.temperature() - 200).abs() <= 15
   }
+}
+
+// ## The limit
+
+test "the limit is read back as it was set, and a bad one is refused" {
+  var bench = Bench()
+  expect send(edit bench, "LIMIT") == "OK limit=100.00"
+  expect send(edit bench, "LIMIT 62.5") == "OK limit=62.50"
+  for bad in ["100.01", "1.005", "1 2", "-0.01", "off"] {
+    expect send(edit bench, "LIMIT {bad}") == "ERR bad_argument"
+  }
+
+  expect send(edit bench, "LIMIT") == "OK limit=62.50"
+  expect send(edit bench, "LIMIT 0") == "OK limit=0.00"
+}
+
+test "manual power isn't limited" {
+  var bench = bench_after(["LIMIT 30", "POWER 80"])
+  expect send(edit bench, "STEP 10")
+    == "OK time=10 mode=manual target=20.00 reading=20.00 power=80.00 tuning=never_run fault=none"
+}
+
+test "a tuning run isn't limited, and the limit can't be set during one" {
+  var bench = bench_after(["LIMIT 30", "TARGET 200"])
+  expect send(edit bench, "TUNE").contains(" power=100.00 ")
+  expect send(edit bench, "LIMIT 50") == "ERR tuning"
+  expect send(edit bench, "LIMIT 101") == "ERR bad_argument"
+  expect send(edit bench, "LIMIT") == "OK limit=30.00"
+  expect send(edit bench, "STEP 320").contains(" tuning=settled ")
+  expect send(edit bench, "PROPOSAL").starts_with("OK kp=2.4973 ki=0.0273 kd=16.4975 ")
+}
+
+test "the limit can be set during a fault, and a reset keeps it" {
+  var bench = bench_after(["SENSOR open", "STEP 1"])
+  expect send(edit bench, "LIMIT 40") == "OK limit=40.00"
+  send_all(edit bench, ["SENSOR ok", "STEP 1", "RESET"])
+  expect send(edit bench, "LIMIT") == "OK limit=40.00"
 }
 
 // ## The trend

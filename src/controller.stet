@@ -31,6 +31,7 @@ pub type Controller {
   pub readonly reading: Reading?,
   pub readonly mode: Mode = :manual,
   pub readonly power: Power = 0,
+  pub readonly limit: Power = 100,  // on the loop's power
   pub readonly target: Target = 20,
   pub readonly gains: Gains = pid.factory_gains,
   pub readonly proposal: Proposal? = none,  // from the latest run that settled
@@ -84,6 +85,9 @@ pub type Controller {
     @target == old @target or is_running(old @program)
   }
 
+  // **The limit.** Only a caller changes it.
+  claim every pub method except [set_limit] { @limit == old @limit }
+
   // **Going back.** Unless it faults, a run ends in the mode and at the power that it saved.
   claim every pub method {
     if old @mode is :tuning(_, resume) {
@@ -124,6 +128,11 @@ pub fn Controller.set_target(edit self, target: Target) {
 pub fn Controller.set_gains(edit self, gains: Gains) {
   @check_not_tuning()
   @gains = gains
+}
+
+pub fn Controller.set_limit(edit self, limit: Power) {
+  @check_not_tuning()
+  @limit = limit
 }
 
 pub fn Controller.set_power(edit self, power: Power) {

@@ -12,6 +12,8 @@ pub type Command =
   | automatic
   | manual
   | set_power(Power)
+  | show_limit
+  | set_limit(Power)
   | show_gains
   | set_gains(Gains)
   | tune
@@ -44,6 +46,11 @@ pub fn parse(line: [u8]) -> Command {
     line.utf8() is some(typed) and typed.lower_ascii().word_list() == ["run"]
   }
 
+  // **The limit.** Nor as LIMIT.
+  claim if succeeds and result is :set_limit(_) {
+    line.utf8() is some(typed) and typed.lower_ascii().word_list() is ["limit", _]
+  }
+
   text = (line.utf8() else fail ParseError.unknown).lower_ascii()
   words = text.words().list()
   verb = words.first() else fail ParseError.unknown
@@ -55,6 +62,7 @@ pub fn parse(line: [u8]) -> Command {
     "auto" => alone(arguments, :automatic)
     "manual" => alone(arguments, :manual)
     "power" => parse_power(arguments)
+    "limit" => parse_limit(arguments)
     "gains" => parse_gains(arguments)
     "tune" => alone(arguments, :tune)
     "abort" => alone(arguments, :abort)
@@ -92,6 +100,12 @@ fn parse_target(arguments: [Str]) -> Command? {
 fn parse_power(arguments: [Str]) -> Command? {
   [power] = arguments else return none
   :set_power(try Power.of(try Percent.read(power)))
+}
+
+fn parse_limit(arguments: [Str]) -> Command? {
+  if arguments.is_empty() { return :show_limit }
+  [limit] = arguments else return none
+  :set_limit(try Power.of(try Percent.read(limit)))
 }
 
 fn parse_gains(arguments: [Str]) -> Command? {
