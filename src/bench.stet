@@ -45,18 +45,23 @@ pub fn Bench.new(take block: Block = Block()) -> Bench {
   Bench { controller: Controller(block.temperature()), block }
 }
 
-// Unless there's a fault, manual holds the power. A loop's limit grows by half a point each second,
-// and the power moves by no more than those limits add up to.
+// Unless there's a fault, manual holds the power. A loop's step grows by half a point each second,
+// and the power moves by no more than those steps add up to. It may also be cut to the limit, but
+// not in the second after a switch.
 pub spec fn has_not_jumped(before: Controller, after: Controller, seconds: Int) -> Bool {
   if before.mode is :manual and after.mode is not :faulted(_) {
     return after.mode is :manual and after.power == before.power
   }
 
   if before.mode is :automatic(first) and after.mode is not :faulted(_) {
-    limit = first.max_change.units
-    (after.power - before.power).units.abs() <= limit * seconds + 25 * seconds * (seconds - 1)
+    step = first.max_change.units
+    reach = step * seconds + 25 * seconds * (seconds - 1)
+    may_cut = seconds > if first.has_just_taken_over { 1 } else { 0 }
+    cut_power = if may_cut { min(before.power, before.limit) } else { before.power }
+    cut_power.units - reach <= after.power.units <= before.power.units + reach
       and after.mode is :automatic(last)
-      and last.max_change.units == min(limit + 50 * seconds, 10_000)
+      and last.max_change.units == min(step + 50 * seconds, 10_000)
+      and last.has_just_taken_over == (first.has_just_taken_over and seconds == 0)
   }
 }
 

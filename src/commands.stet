@@ -15,8 +15,8 @@ spec fn has_switched(before: Mode, after: Mode) -> Bool {
 }
 
 pub fn run(edit bench: Bench, command: Command) -> Text {
-  // **No jump.** A switch leaves the power alone, and a new loop begins with its smallest limit.
-  // Only time moves a running loop's power, or widens its limit.
+  // **No jump.** A switch leaves the power alone, and a new loop begins with its smallest step.
+  // Only time moves a running loop's power, or widens its step.
   claim if command is :automatic | :manual {
     bench.controller.power == old bench.controller.power
       and succeeds == (old bench.controller.mode is :manual | :automatic(_))
@@ -29,6 +29,7 @@ pub fn run(edit bench: Bench, command: Command) -> Text {
       after == before and bench.controller.power == old bench.controller.power
     } else {
       after.max_change == 0.5
+        and after.has_just_taken_over == (old bench.controller.mode is :manual)
     }
   }
 

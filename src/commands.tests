@@ -649,6 +649,74 @@ test "the limit can be set during a fault, and a reset keeps it" {
   expect send(edit bench, "LIMIT") == "OK limit=40.00"
 }
 
+test "a limited warm-up reaches its target without overshoot" {
+  var bench = bench_after(tune_at_200 + ["LIMIT 60", "AUTO"])
+  expect send(edit bench, "STEP 60").contains(" reading=67.55 power=60.00 ")
+  expect send(edit bench, "STEP 1740").contains(" reading=200.00 power=45.00 ")
+  expect bench.recent_samples(1800).all(sample => sample.power <= 60 and sample.block <= 201)
+}
+
+test "too low a limit leaves the block short with no fault, and raising it doesn't overshoot" {
+  var bench = bench_after(tune_at_200 + ["AUTO", "STEP 3600", "LIMIT 30"])
+  expect send(edit bench, "STATUS").contains(" power=45.00 ")
+  expect send(edit bench, "STEP 1").contains(" power=30.00 ")
+  expect send(edit bench, "STEP 3600")
+    .ends_with(" reading=140.00 power=30.00 tuning=settled fault=none")
+  send_all(edit bench, ["LIMIT 100"])
+  expect send(edit bench, "STEP 3600").contains(" reading=200.00 power=45.00 ")
+  expect bench.recent_samples(3600).all(sample => sample.block <= 205)
+}
+
+test "a new limit takes effect in the next second, even while the loop is easing in" {
+  lines: List<Text> = each(["STEP 1"], ["STEP 30"], ["TUNE", "ABORT"])
+  limit: Power = each(0, 30)
+  var bench = bench_after(["GAINS 1 0 0", "TARGET 400", "POWER 80", "AUTO"] + lines)
+  send_all(edit bench, ["LIMIT {limit}", "STEP 1"])
+  expect bench.controller.power == limit
+}
+
+test "a takeover from above the limit doesn't jump, and is at the limit a second later" {
+  switch: Text = each("AUTO", "RUN")
+  (manual, first): (Power, Power) = each((80, 79.5), (30.51, 30.01), (30.5, 30), (30.01, 30))
+  var bench =
+    bench_after(["GAINS 100 0.01 0", "TARGET 400", "PROGRAM 400 400/600/0", "POWER {manual}"])
+  send_all(edit bench, each(["LIMIT 30", switch], [switch, "LIMIT 30"]))
+  expect bench.controller.power == manual
+  bench.run(3)
+  expect bench.recent_samples(3).map(sample => sample.power) == [first, 30, 30]
+}
+
+// The loop has no second between LIMIT and TUNE, so it still has its 45% when the run begins.
+test "a tuning run goes back to automatic within the limit, and to manual with all its power" {
+  (mode, power): (Text, Power) = each(("AUTO", 30), ("MANUAL", 45))
+  var bench = bench_after(["TARGET 200", "POWER 45", "STEP 3600", mode, "STEP 600", "LIMIT 30"])
+  send_all(edit bench, ["TUNE", each("ABORT", "STEP 1")])
+  finish_run(edit bench)
+  expect bench.controller.power == power
+}
+
+test "with no ki, the loop gets its power back when the limit is raised" {
+  var bench = bench_after(["GAINS 1 0 0", "TARGET 200", "POWER 45", "AUTO", "LIMIT 30"])
+  expect send(edit bench, "STEP 3600").contains(" reading=140.00 power=30.00 ")
+  send_all(edit bench, ["LIMIT 100", "STEP 3600"])
+  expect (bench.sensor.last - 200).abs() <= 0.1
+}
+
+test "any tuned block settles where the limit lets it, and overshoots by at most 5 once it's lifted" (
+  lag: Lag,
+  delay: Delay,
+  target: UsefulTarget,
+  limit: Power,
+) {
+  var bench = Bench(Block(lag, delay))
+  send_all(edit bench, ["TARGET {target}", "TUNE", "STEP 3600", "ACCEPT", "AUTO", "STEP 3600"])
+  send_all(edit bench, ["LIMIT {limit}", "STEP 3600"])
+  expect (bench.sensor.last - min(target, Degrees.units(2000 + 4 * limit.units))).abs() <= 0.1
+  send_all(edit bench, ["LIMIT 100", "STEP 3600"])
+  expect (bench.sensor.last - target).abs() <= 0.1
+  expect bench.recent_samples(3600).all(sample => sample.block <= target + 5)
+}
+
 // ## The trend
 
 test "the trend shows the true temperature beside what the sensor says" {

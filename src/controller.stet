@@ -88,14 +88,16 @@ pub type Controller {
   // **The limit.** Only a caller changes it.
   claim every pub method except [set_limit] { @limit == old @limit }
 
-  // **Going back.** Unless it faults, a run ends in the mode and at the power that it saved.
+  // **Going back.** Unless it faults, a run ends in the mode and at the power that it saved. In
+  // automatic, that's cut to the limit.
   claim every pub method {
     if old @mode is :tuning(_, resume) {
       match @mode {
         :tuning(_, kept) => kept == resume
         :manual => not resume.is_automatic and @power == resume.power
-        :automatic(started) =>
-          resume.is_automatic and @power == resume.power and started == Loop(@power)
+        :automatic(started) => resume.is_automatic
+          and @power == min(resume.power, @limit)
+          and started == Loop(resume.power)
         :faulted(_) => @outcome is :faulted
       }
     }
@@ -212,7 +214,7 @@ fn Controller.end_tuning(edit self, outcome: Outcome, resume: Resume) {
   proved require @mode is :tuning(_, _) and outcome is not :running
 
   @outcome = outcome
-  @power = resume.power
+  @power = if resume.is_automatic { min(resume.power, @limit) } else { resume.power }
   @mode = if resume.is_automatic { :automatic(Loop(resume.power)) } else { :manual }
 }
 
@@ -313,14 +315,17 @@ pub spec fn Controller.has_watched(self, before: Controller, measured: Reading?)
 pub fn Controller.sample(edit self, measured: Reading?) {
   claim @reading == measured
 
-  // **No jump.** Manual holds the power. A loop keeps within a limit that grows by half a point.
+  // **No jump.** Manual holds the power. A loop keeps within a step that grows by half a point,
+  // apart from a cut to the limit, which never comes in the second after a switch.
   claim if old @mode is :manual and @mode is not :faulted(_) {
     @mode is :manual and @power == old @power
   }
 
   claim if old @mode is :automatic(before) and @mode is not :faulted(_) {
-    (@power - old @power).abs() <= before.max_change
+    is_cut = @power == @limit and @limit < old @power and not before.has_just_taken_over
+    ((@power - old @power).abs() <= before.max_change or is_cut)
       and @mode is :automatic(after)
+      and not after.has_just_taken_over
       and after.max_change == min(before.max_change + 0.5, 100)
   }
 
@@ -366,7 +371,7 @@ fn Controller.regulate(edit self, reading: Reading, last_reading: Reading) {
   match edit @mode {
     :manual | :faulted(_) => {}
     :automatic(regulator) => {
-      input = pid.Input { target: @target, reading, last_reading, power: @power }
+      input = pid.Input { target: @target, reading, last_reading, power: @power, limit: @limit }
       @power = regulator.next_power(@gains, input)
     }
     :tuning(run, saved) => {

@@ -29,7 +29,8 @@ const slope_smoothing = 4  // seconds, so that noise doesn't thrash the heater
 pub type Loop {
   accumulated: Int,  // the integral term
   slope: Slope = 0,
-  pub readonly max_change: Power = easing,  // how far the power may move in the next second
+  pub readonly max_change: Power = easing,         // how far the power may move in the next second
+  pub readonly has_just_taken_over: Bool = false,  // from manual, with no second since
 } where 0 <= accumulated <= full_power_term
 
 // Starts as if the loop itself had arrived at this power, so it carries on from there.
@@ -42,7 +43,7 @@ pub fn Loop.new(power: Power) -> Loop {
 // Starts from a manual power. If that's driving the block toward the target, only the part that
 // holds the reading counts as accumulated. The error asks for the rest, and lets go of it in time.
 pub fn Loop.taking_over(gains: Gains, target: Target, reading: Reading, power: Power) -> Loop {
-  claim result.max_change == 0.5
+  claim result.max_change == 0.5 and result.has_just_taken_over
 
   // **No overshoot.** The loop has no more stored up toward the target than holds the block still.
   spec resting = result.resting_power()
@@ -54,9 +55,13 @@ pub fn Loop.taking_over(gains: Gains, target: Target, reading: Reading, power: P
   claim if reading == target or reading.units == 2000 + 4 * power.units { resting == power }
 
   // With no ki, nothing would build the accumulated power up again as the block got there.
-  if gains.ki == 0 or reading == target { return Loop(power) }
-  holding = block.holding_power(reading).clamp(0, 100)
-  Loop(if reading < target { min(power, holding) } else { max(power, holding) })
+  var kept = power
+  if gains.ki > 0 and reading != target {
+    holding = block.holding_power(reading).clamp(0, 100)
+    kept = if reading < target { min(power, holding) } else { max(power, holding) }
+  }
+
+  Loop { ..Loop(kept), has_just_taken_over: true }
 }
 
 // The power that the loop would ask for if there were no error.
@@ -67,11 +72,19 @@ pub fn Loop.resting_power(self) -> Power {
 }
 
 // What the loop is told each second.
-pub data Input { target: Target, reading: Reading, last_reading: Reading, power: Power }
+pub data Input {
+  target: Target,
+  reading: Reading,
+  last_reading: Reading,
+  power: Power,
+  limit: Power,
+}
 
 pub fn Loop.next_power(edit self, gains: Gains, input: Input) -> Power {
+  // **No jump.** Only a cut to the limit isn't eased, and it can't come straight after a switch.
   claim (result - input.power).abs() <= old @max_change
-  claim @max_change == min(old @max_change + 0.5, 100)
+    or (result == input.limit and input.limit < input.power and not old @has_just_taken_over)
+  claim @max_change == min(old @max_change + 0.5, 100) and not @has_just_taken_over
 
   // The slope gets at least a quarter nearer to the reading's rate, so a still reading has none in
   // the end.
@@ -84,18 +97,27 @@ pub fn Loop.next_power(edit self, gains: Gains, input: Input) -> Power {
   // It's what is left of the gap that's rounded down, so the gap closes altogether.
   @slope = rise + (@slope - rise) * (slope_smoothing - 1) / slope_smoothing
 
+  // No more is stored than the limit lets out. With no ki, nothing would build it up again.
+  max_accumulated = if gains.ki > 0 { input.limit.units * term_per_unit } else { full_power_term }
+  @accumulated = min(@accumulated, max_accumulated)
+
   error = (input.target - input.reading).units
   present = gains.kp.units * error
   changing = -gains.kd.units * @slope / slope_per_unit
   demand = Percent.units((present + @accumulated + changing) / term_per_unit)
-  power = demand.clamp(max(input.power - @max_change, 0), min(input.power + @max_change, 100))
+  lowest = max(input.power - @max_change, 0)
+  eased = demand.clamp(lowest, min(input.power + @max_change, 100))
+
+  // A switch mustn't make the power jump, so for that one second the easing outranks the limit.
+  power = min(eased, if @has_just_taken_over { max(input.limit, lowest) } else { input.limit })
 
   // Error that the heater can't act on mustn't pile up, or it would come out later as overshoot.
   is_held_back = if error > 0 { power < demand } else { power > demand }
   if not is_held_back {
-    @accumulated = (@accumulated + gains.ki.units * error).clamp(0, full_power_term)
+    @accumulated = (@accumulated + gains.ki.units * error).clamp(0, max_accumulated)
   }
 
   @max_change = min(@max_change + easing, 100)
+  @has_just_taken_over = false
   power
 }

@@ -2,7 +2,7 @@
 fn steady_loop() -> Loop { Loop { ..Loop(50), max_change: 100 } }
 
 fn at(reading: Reading, last_reading: Reading) -> Input {
-  Input { target: 200, reading, last_reading, power: 50 }
+  Input { target: 200, reading, last_reading, power: 50, limit: 100 }
 }
 
 test "the present error moves the power by kp for each degree" {
@@ -36,6 +36,23 @@ test "error doesn't pile up while the heater is flat out or off" {
   for _ in 0..1000 { _ = pid.next_power(gains, at(far, far)) }
 
   expect pid.next_power(gains, at(200, 200)) == 50
+}
+
+test "nor does it pile up while the limit holds the loop back" {
+  var pid = steady_loop()
+  gains = Gains { kp: 2, ki: 0.1, kd: 0 }
+  for _ in 0..1000 {
+    expect pid.next_power(gains, Input { ..at(190, 190), limit: 60 }) == 60
+  }
+
+  expect pid.resting_power() == 50
+}
+
+test "the accumulated power stops at the limit, or is cut to it" {
+  var pid = steady_loop()
+  limit: Power = each(30, 60)
+  _ = pid.next_power(Gains { kp: 0.1, ki: 100, kd: 0 }, Input { ..at(190, 190), limit })
+  expect pid.resting_power() == limit
 }
 
 test "the accumulated power can go all the way to either end" {

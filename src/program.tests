@@ -188,6 +188,15 @@ test "sluggish gains make a program wait, and with no ki it may never finish" {
   expect progress(edit bench) == expected
 }
 
+test "a program waits for a limit that's too low, and finishes once it's raised" {
+  var bench = bench_after(tune_at_200 + ["LIMIT 20", "PROGRAM 5 150/20/60", "RUN"])
+  expect send(edit bench, "STEP 3600").contains(" target=105.33 reading=100.00 power=20.00 ")
+  expect progress(edit bench).starts_with("OK program=running segment=1 soaked=0 ")
+  send_all(edit bench, ["LIMIT 50"])
+  expect send(edit bench, "STEP 3600").contains(" target=150.00 reading=150.00 power=32.50 ")
+  expect progress(edit bench).starts_with("OK program=done ")
+}
+
 test "an old target doesn't make a program with a wide band overheat the block" {
   var bench = bench_after(tune_at_200 + ["TARGET 300", "PROGRAM 400 50/1/60"])
   expect send(edit bench, "RUN").contains(" target=20.00 ")
