@@ -65,6 +65,17 @@ pub spec fn has_not_jumped(before: Controller, after: Controller, seconds: Int) 
   }
 }
 
+// In automatic the power is within the limit, unless the only second that has passed was the first
+// after a switch. Then it has come down by a whole step.
+pub spec fn has_kept_to_limit(before: Controller, after: Controller, seconds: Int) -> Bool {
+  if after.mode is :automatic(_) and after.power > after.limit {
+    seconds == 1
+      and before.mode is :automatic(first)
+      and first.has_just_taken_over
+      and after.power == before.power - first.max_change
+  }
+}
+
 pub fn Bench.run(edit self, seconds: Step) {
   // **The latch.** Time doesn't end a fault, and an open wire always starts one.
   claim if old @controller.mode is :faulted(fault) { @controller.mode == :faulted(fault) }
@@ -72,6 +83,9 @@ pub fn Bench.run(edit self, seconds: Step) {
 
   // **No jump.** Time moves the power no faster than the mode allows.
   claim has_not_jumped(old @controller, @controller, seconds)
+
+  // **The limit.** Time brings the loop's power within it, and keeps it there.
+  claim has_kept_to_limit(old @controller, @controller, seconds)
 
   // **Stored gains.** Time changes no setting, and changes the proposal only as a run settles.
   claim @controller.gains == old @controller.gains and @controller.limit == old @controller.limit
@@ -104,6 +118,16 @@ pub fn Bench.run(edit self, seconds: Step) {
 
   for done in 0..seconds {
     invariant has_not_jumped(old @controller, @controller, done)
+    invariant if done == 0 { identical(@controller, old @controller) }
+    invariant if done > 0 and @controller.mode is :automatic(regulator) {
+      has_kept_to_limit(old @controller, @controller, done) and not regulator.has_just_taken_over
+    }
+
+    invariant if not is_running(old @controller.program) {
+      @controller.program == old @controller.program
+        and @controller.target == old @controller.target
+    }
+
     invariant 0 <= total_soaked(@controller.program) - total_soaked(old @controller.program) <= done
 
     spec before = self
@@ -140,6 +164,10 @@ fn Bench.tick(edit self) {
   }
 
   claim @follows(old self)
+
+  // **The limit.** Only the first second after a switch can end above it.
+  claim has_kept_to_limit(old @controller, @controller, 1)
+  claim if @controller.mode is :automatic(regulator) { not regulator.has_just_taken_over }
 
   // **A full soak.** A second is judged by what the sensor gave in that second.
   claim has_soaked_fairly(

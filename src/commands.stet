@@ -1,5 +1,5 @@
 // Carries out a command on the bench, and words the reply.
-import ./bench { Bench, Sample, has_not_jumped }
+import ./bench { Bench, Sample, has_kept_to_limit, has_not_jumped }
 import ./controller { Mode, Refusal }
 import ./deadline { is_due }
 import ./health { has_working_parts, is_healthy }
@@ -114,6 +114,17 @@ pub fn run(edit bench: Bench, command: Command) -> Text {
   claim bench.controller.limit
     == if command is :set_limit(new) and succeeds { new } else { old bench.controller.limit }
   claim if command is :set_limit(_) { fails == (old bench.controller.mode is :tuning(_, _)) }
+
+  // No command leaves automatic with the power raised above the limit, and time brings it within.
+  claim if bench.controller.mode is :automatic(_)
+      and bench.controller.power > bench.controller.limit {
+    bench.controller.power <= old bench.controller.power
+      and old bench.controller.mode is :manual | :automatic(_)
+  }
+
+  claim if command is :step(seconds) {
+    has_kept_to_limit(old bench.controller, bench.controller, seconds)
+  }
 
   // **Refusals.** A refused command changes nothing.
   claim if fails { identical(bench, old bench) }

@@ -88,6 +88,11 @@ pub type Controller {
   // **The limit.** Only a caller changes it.
   claim every pub method except [set_limit] { @limit == old @limit }
 
+  // **The limit.** Nothing that ends in automatic has raised the power above it.
+  claim every pub method {
+    if @mode is :automatic(_) and @power > @limit { @power <= old @power }
+  }
+
   // **Going back.** Unless it faults, a run ends in the mode and at the power that it saved. In
   // automatic, that's cut to the limit.
   claim every pub method {

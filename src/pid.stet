@@ -86,6 +86,11 @@ pub fn Loop.next_power(edit self, gains: Gains, input: Input) -> Power {
     or (result == input.limit and input.limit < input.power and not old @has_just_taken_over)
   claim @max_change == min(old @max_change + 0.5, 100) and not @has_just_taken_over
 
+  // **The limit.** The power is above it only as it eases down, in the second after a switch.
+  claim result <= input.limit
+    or (old @has_just_taken_over and result == input.power - old @max_change)
+  claim if gains.ki > 0 { @resting_power() <= input.limit }
+
   // The slope gets at least a quarter nearer to the reading's rate, so a still reading has none in
   // the end.
   spec rate = 100 * (input.reading - input.last_reading).units
