@@ -232,6 +232,6 @@ healthy block, a broken sensor and how soon a loose one is noticed.
 - That programs agree with a plain model of their rules, second by second. That covers a ramp's exact
   distance, when `RUN` takes the reading as its target, `waited`, `PAUSE`, `STOP` and their refusals,
   and that the program that's stored is the one that was typed.
-- That the whole server answers any two of 24 sample lines just as a bench on its own does.
+- That the whole server answers any two of 25 sample lines just as a bench on its own does.
 - The block's curve, the clock, the flags, reading commands and wording replies, the trend, and
   callers who act at the same time or find the server full.

@@ -812,3 +812,24 @@ test "after any commands, a switch of mode doesn't make the power jump" (script:
     expect (trial.controller.power - bench.controller.power).abs() <= 0.5
   }
 }
+
+test "after any commands, automatic is above the last limit given only as it takes over" (
+  first_limit: Power,
+  script: Script,
+) {
+  var bench = bench_after(["LIMIT {first_limit}", "TARGET 300", "AUTO"]), limit = first_limit
+  for (command, pause) in script {
+    was_manual = bench.controller.mode is :manual
+    if command is :set_limit(given) and bench.controller.outcome is not :running { limit = given }
+    _ = run(edit bench, command) catch _ {}
+    for second in 0..pause {
+      before = bench.controller.power
+      bench.run(1)
+      if bench.controller.mode is :automatic(_) and bench.controller.power > limit {
+        expect was_manual and second == 0 and bench.controller.power == before - 0.5
+      }
+    }
+
+    expect send(edit bench, "LIMIT") == "OK limit={limit}"
+  }
+}

@@ -155,6 +155,19 @@ test "a program that's stored as another client sends RUN is either run or refus
   })
 }
 
+test "of limits that are set at once, one stays, and the clock keeps to it" with scenarios {
+  with_server(["--speed", "100"], () => {
+    _ = send("a", "TARGET 400\nAUTO\nSTEP 60\n")
+    replies = simulate(only: [], () => tasks.map_index(3, i => send("client-{i}", "LIMIT 3{i}\n")))
+    expect replies == ["OK limit=30.00\n", "OK limit=31.00\n", "OK limit=32.00\n"]
+
+    kept = send("a", "LIMIT\n")
+    expect replies.has(kept)
+    wait(1s)
+    expect send("a", "STATUS\n").contains(" power={kept.trim_prefix("OK limit=").trim()} ")
+  })
+}
+
 test "neither the clock nor a refused line accepts a proposal" with scenarios {
   with_server(["--speed", "100"], () => {
     factory = "OK kp=0.5000 ki=0.0030 kd=0.0000\n"
@@ -185,13 +198,13 @@ const sample_lines: List<Text> = [
   "TARGET 120", "POWER 60", "AUTO", "MANUAL", "GAINS 1 0.01 2", "TUNE", "ABORT", "ACCEPT", "RESET",
   "SENSOR ok", "SENSOR noisy", "SENSOR open", "SENSOR stuck", "SENSOR loose", "HEATER ok",
   "HEATER dead", "STEP 7", "POWER 101", "ACCEPT now", "HEAT", "PROGRAM 5 30/60/5", "RUN", "PAUSE",
-  "STOP",
+  "STOP", "LIMIT 10",
 ]
 
 // Sends a line between others that show the bench, and compares the replies with a bench that has
 // had only the same lines and the same seconds.
 fn expect_same_reply(edit alone: Bench, line: Str) {
-  lines: List<Str> = ["STATUS", "GAINS", "PROPOSAL", "PROGRESS", "TREND 1", line]
+  lines: List<Str> = ["STATUS", "GAINS", "PROPOSAL", "PROGRESS", "LIMIT", "TREND 1", line]
   replies = send("a", "{lines.join("\n")}\n")
   close("a")
   while alone.time < time_in(replies) { alone.run(1) }
