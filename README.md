@@ -128,6 +128,20 @@ for a tuned loop that's holding 200:
 | 180 | 10 | 202 | 263 |
 | 300 | 20 | 201 | 241 |
 
+## The power limit
+`LIMIT 60` keeps the loop to 60% from the next second, with or without a program. Error doesn't pile up
+while the limit holds the loop back, just as at 100%. **Manual power and tuning runs aren't limited,**
+and setting the limit during a run gets `ERR tuning`.
+
+**Too low a limit leaves the block short of its target,** and that isn't a fault. The loop can hold at
+most 20 degrees plus 4 for each percent, so with `LIMIT 30` a target of 200 settles at 140. A program
+that needs more waits, with no time limit, once the reading is more than the band short. It goes on
+when the limit is raised. A sensor that sticks while the limit holds the block steady isn't noticed,
+since the power doesn't move.
+
+**A switch from manual still doesn't jump,** even from above the limit. `LIMIT 30`, `POWER 80`, `AUTO`
+leaves the power at 80. It's 79.50 after one second, and 30 after two. `RUN` does the same.
+
 ## Programs
 `PROGRAM 5 120/20/300 200/10.5/0` stores a band of 5 degrees and two segments, in place of any earlier
 program. The first segment climbs to 120 at 20 degrees a minute, and stays for 300 seconds. The band
@@ -164,8 +178,13 @@ count going unless it leads to a fault.
 ## What's proved
 - Any command that switches between manual and automatic, `RUN` too, leaves the power as it was.
   Manual then holds it until `POWER` or `TUNE`. Automatic moves it by at most half a point in the
-  first second, one point in the next, and so on, whatever the gains and the target. In either mode a
-  fault turns it off.
+  first second, one point in the next, and so on, whatever the gains and the target. After the
+  first second, it may also be cut straight to the limit. In either mode a fault turns it off.
+- The loop never raises the power above the limit, and nor does going back to automatic after a tuning
+  run. Every second in automatic ends within the limit, apart from the first after a switch from
+  manual, which may instead bring the power down by half a point.
+- Only `LIMIT` changes the limit, and it works at any time but during a tuning run. Unless `ki` is 0,
+  each of the loop's seconds leaves it with no more accumulated power than the limit.
 - Unless `ki` is 0, `AUTO` from below the target starts with no more accumulated power than holds the
   reading, and from above it with no less, as far as the heater's range allows. At the target, or at
   just the power that holds the reading, it starts with the manual power. The peaks that follow are
@@ -176,7 +195,8 @@ count going unless it leads to a fault.
 - While a program runs with the target at the temperature, every second within the band does count,
   and the segment ends as soon as its count is full. A fault pauses it, and that second isn't counted.
 - Only `RUN` starts or resumes a program, and it works whenever one is stored and `AUTO` would work. A
-  program runs only in automatic, so never during a fault or a tuning run.
+  program runs only in automatic, so never during a fault or a tuning run. Starting a `ready` or
+  `done` program makes the target the reading, or 400 if that's lower.
 - A running program moves the target only toward the segment's temperature and never past it, by at
   most a second's worth of the rate, rounded up to a hundredth. It doesn't move the target further
   from a reading that trails by more than the band.
@@ -186,7 +206,8 @@ count going unless it leads to a fault.
   proposal changes only when a run settles, and it always carries four regular swings. Measuring the
   swings, and the gains that are worked out from them, are only tested.
 - A run that ends without a fault goes back to the mode that it began in. Manual gets its earlier
-  power, and automatic eases in from the power that the loop had accumulated.
+  power, and automatic eases in from the power that the loop had accumulated, or from the limit if
+  that's lower.
 - A missing reading is a fault at once. During any fault the block is given no power. No command
   but `RESET` ends a fault, and nor does time. A reset needs a reading, and doesn't restart the heater.
 - `fast_fall` latches exactly when a reading is too far under the watchdog's running figure for the
@@ -213,11 +234,11 @@ The compiler checks that only two short functions reach the controller, `talk.re
 and `clock.advance` for time. It's proved that they do nothing to it but run the caller's latest line,
 or the seconds that are passed, and that a line that's refused or can't be parsed changes nothing. How
 many seconds the clock passes, and that a line isn't run twice, are only tested. Of the parser, it's
-proved only that no other line is read as `RESET` or as `RUN`. Going back after a run is proved of the
-controller, and that `TUNE`, `ABORT` and `STEP` add nothing to it is tested. The same goes for how a
-program takes over, moves the target and counts every good second. The temperatures are those of the
-simulated block. src/health.stet, src/runaway.stet and src/deadline.stet have the arguments about a
-healthy block, a broken sensor and how soon a loose one is noticed.
+proved only that no other line is read as `RESET`, as `RUN` or as setting the limit. Going back after a
+run is proved of the controller, and that `TUNE`, `ABORT` and `STEP` add nothing to it is tested. The
+same goes for how a program takes over, moves the target and counts every good second. The temperatures
+are those of the simulated block. src/health.stet, src/runaway.stet and src/deadline.stet have the
+arguments about a healthy block, a broken sensor and how soon a loose one is noticed.
 
 ## What's only tested
 - How soon a stuck sensor, a loose one below 50 or a dead heater is noticed, and the peaks in the
@@ -229,8 +250,10 @@ healthy block, a broken sensor and how soon a loose one is noticed.
   when a part has just been mended.
 - That the PID loop reaches its target, and that tuned gains overshoot by at most 5 degrees from cold
   and 0% power, or after a takeover that's in time.
+- That a limited loop uses all the power that it's allowed, that error doesn't pile up meanwhile, and
+  that a tuned one overshoots by at most 5 degrees once the limit is lifted.
 - That programs agree with a plain model of their rules, second by second. That covers a ramp's exact
-  distance, when `RUN` takes the reading as its target, `waited`, `PAUSE`, `STOP` and their refusals,
+  distance, when resuming takes the reading as its target, `waited`, `PAUSE`, `STOP` and their refusals,
   and that the program that's stored is the one that was typed.
 - That the whole server answers any two of 25 sample lines just as a bench on its own does.
 - The block's curve, the clock, the flags, reading commands and wording replies, the trend, and
