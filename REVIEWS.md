@@ -1,0 +1,40 @@
+# Reviews
+
+## 2027-01-06, after the power limit
+**No bug found.** I ran the built server over TCP, and tried:
+- The ticket's cases, odd numbers and spacing, lines of 256 and 257 bytes, a line cut short, the largest
+  program and gains, 16 callers at once, one who never reads, and the clock at `--speed 1000`.
+- 12 blocks tuned at 8 targets, with about 5,000 lifts of a limit, 3,300 takeovers that were in time and
+  100 runs that settled through noise. None went more than 3 degrees past its target.
+- 180,000 random commands, checking the limit, switches, refusals, faults and false alarms.
+
+### For the owner to decide
+README.md or NOTES.md allows each of these, but each could hurt a user. They're worst first. Each starts a
+fresh server at `--speed 0`, and "tune" means `TARGET 200`, `TUNE`, `STEP 3600`, `ACCEPT`.
+
+1. **A program that asks for 50 can still heat the block far past it,** in two ways.
+   - `PROGRAM 400 50/1/60`, `RUN`, `PAUSE`, `TARGET 300`, `RUN`, `STEP 3600` peaks at 289, since resuming
+     keeps a target that's within the band. The ticket asks for that.
+   - `POWER 100`, `STEP 30`, `PROGRAM 5 50/1/60`, `RUN`, `STEP 3600` takes over at a reading of 62 and
+     peaks at 155. With 70 in place of 50 it peaks at only 103, since the loop keeps all the manual power
+     when that's driving the block away from the target. `AUTO` peaks at 147. Tuned gains give 103.
+2. **A stuck sensor may never turn the heater off,** though SPEC.md says that a broken one does.
+   - `POWER 100`, `STEP 3600`, `SENSOR stuck`, `STEP 3600` leaves full power on, with the block at 420.
+   - A limit can hide one. Tune, `AUTO`, `STEP 3600`, `LIMIT 50`, `SENSOR stuck`, `TARGET 400`,
+     `STEP 3600` gives `fault=none`, with the block at 220. Without the limit it gets `no_rise`.
+   - At 5% or less from cold, a loose sensor or a dead heater isn't noticed either. Tune, `LIMIT 5`,
+     `HEATER dead`, `AUTO`, `STEP 3600` gives `fault=none`.
+3. **A stuck sensor that is noticed can let a fast block get very hot first.** With `--lag 60`: tune,
+   `AUTO`, `STEP 3600`, `SENSOR stuck`, `TARGET 400`, `STEP 3600` peaks at 341, with a reading of 200.
+4. **A program can be `done` without the block having had its heat.**
+   - `LIMIT 20`, `PROGRAM 400 300/20/0`, `RUN`, `STEP 3600` gives `done` and `waited=0` at a reading of
+     100. So does `LIMIT 0`, `PROGRAM 5 30/600/0`, `RUN`, `STEP 1` at 20, outside its band, since a segment
+     with no soak doesn't wait for the reading.
+   - With two broken parts: tune, `PROGRAM 5 200/600/3000`, `RUN`, `STEP 1500`, `SENSOR stuck`,
+     `HEATER dead`, `STEP 3600` gives `done` and `fault=none`, with the block at 20.
+5. **A takeover from above the limit bends both rules.** `LIMIT 30`, `POWER 80`, `AUTO` gives 79.50 after
+   one second, which is over the limit, and then drops 49.5 points at once. NOTES.md has the question.
+6. **One second of a low limit costs the loop what it had accumulated.** `TARGET 200`, `AUTO`,
+   `STEP 3600` twice, `LIMIT 0`, `STEP 1`, `LIMIT 100`, `STEP 3600` sags to 153. Tuned gains sag to 186.
+7. **With noise, a limit that's just enough leaves the block short.** 200 needs 45%, but tune, `LIMIT 47`,
+   `SENSOR noisy`, `AUTO` settles between 195 and 197.5. A program with a narrow band can wait on that.
