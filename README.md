@@ -176,69 +176,84 @@ it may wait for ever. If `waited` keeps growing, tune the loop, widen the band o
 count going unless it leads to a fault.
 
 ## What's proved
-- Any command that switches between manual and automatic, `RUN` too, leaves the power as it was.
-  Manual then holds it until `POWER` or `TUNE`. Automatic moves it by at most half a point in the
-  first second, one point in the next, and so on, whatever the gains and the target. After the
-  first second, it may also be cut straight to the limit. In either mode a fault turns it off.
-- The loop never raises the power above the limit, and nor does going back to automatic after a tuning
-  run. Every second in automatic ends within the limit, apart from the first after a switch from
-  manual, which may instead bring the power down by half a point.
-- Only `LIMIT` changes the limit, and it works at any time but during a tuning run. Unless `ki` is 0,
-  each of the loop's seconds leaves it with no more accumulated power than the limit.
-- Unless `ki` is 0, `AUTO` from below the target starts with no more accumulated power than holds the
-  reading, and from above it with no less, as far as the heater's range allows. At the target, or at
-  just the power that holds the reading, it starts with the manual power. The peaks that follow are
-  only tested. `RUN` from manual starts the loop in the same way, toward the segment's temperature.
-- A program never finishes a segment until as many of its seconds as the soak asks for have had a
-  reading within the band of its temperature, whatever is sent and whatever breaks. They needn't be in
-  a row. No command but `STEP` adds to the count or moves on to a later segment.
-- While a program runs with the target at the temperature, every second within the band does count,
-  and the segment ends as soon as its count is full. A fault pauses it, and that second isn't counted.
+These hold on every block. "Accumulated power" is what `ki` has built up, which
+the loop would ask for if there were no error.
+
+**Switching between manual and automatic**
+- A switch leaves the power as it was, by `RUN` too. Manual then holds it until `POWER`, `TUNE` or a fault.
+- Automatic then moves it by at most half a point in the first second, one point in the next, and so on.
+  A fault turns it off at once, and after the first second it may be cut straight to the limit.
+- Unless `ki` is 0, a takeover from below the target starts with no more accumulated power than holds the
+  reading, and one from above with no less, as far as the heater's range allows. At the target, or if
+  the manual power just holds the reading, it starts with the manual power. For `RUN`, read the segment's
+  temperature as the target. **This doesn't rule out overshoot:** from at or above the target, the loop
+  keeps even a manual power of 100%.
+
+**The limit**
+- Only `LIMIT` changes the limit, and it works at any time but during a tuning run.
+- The loop never raises the power above the limit, and nor does going back to automatic after a tuning run.
+- Every second in automatic ends within the limit, apart from the first after a switch from manual. If
+  that one ends above the limit, it has brought the power down by half a point.
+- Unless `ki` is 0, each of those seconds leaves no more accumulated power than the limit.
+
+**Gains and tuning**
+- Only `GAINS` and `ACCEPT` change the gains in use, and neither can during a tuning run.
+- The proposal changes only when a run settles, and it always has four regular swings. Measuring the
+  swings, and working out the gains from them, are only tested.
+- A run that ends without a fault goes back to the mode that it began in. Manual gets its earlier power.
+  Automatic eases in from its accumulated power, or from the limit if that's lower.
+- The smoothed rate that `kd` acts on gets at least a quarter nearer to the reading's real rate each
+  second, so it dies away while the reading is still. Working out the power from it is only tested.
+
+**Programs**
 - Only `RUN` starts or resumes a program, and it works whenever one is stored and `AUTO` would work. A
-  program runs only in automatic, so never during a fault or a tuning run. Starting a `ready` or
-  `done` program makes the target the reading, or 400 if that's lower.
-- A running program moves the target only toward the segment's temperature and never past it, by at
-  most a second's worth of the rate, rounded up to a hundredth. It doesn't move the target further
-  from a reading that trails by more than the band.
-- The rate that `kd` acts on gets at least a quarter nearer to the reading's real rate each second,
-  so it comes to nothing while the reading is still. Working out the power from it is only tested.
-- Only `GAINS` and `ACCEPT` change the gains in use, and they're refused during a tuning run. The
-  proposal changes only when a run settles, and it always carries four regular swings. Measuring the
-  swings, and the gains that are worked out from them, are only tested.
-- A run that ends without a fault goes back to the mode that it began in. Manual gets its earlier
-  power, and automatic eases in from the power that the loop had accumulated, or from the limit if
-  that's lower.
-- A missing reading is a fault at once. During any fault the block is given no power. No command
-  but `RESET` ends a fault, and nor does time. A reset needs a reading, and doesn't restart the heater.
-- `fast_fall` latches exactly when a reading is too far under the watchdog's running figure for the
-  coolest that a block could be. Otherwise `no_rise` and `no_fall` latch exactly when their count
-  passes 3,000 percent-seconds. Both hold in any mode. Until there's a fault no command changes the
-  figure or the count, so repeating one doesn't put off the fault.
-- A loose sensor leads to a fault, with the heater off, within 5 seconds from a reading of 200 or more,
-  10 from 100 or more, and 30 from 50 or more. That holds on every block, whatever callers do short of
-  changing the sensor. Resetting a fault starts the time again, from the reading at the reset.
-- A stuck or loose sensor can't let the block run away, whatever callers do short of changing the
-  sensor or resetting the fault. Take the last reading plus 21 degrees, or where the power already on
-  its way would take the block, whichever is higher. The block gets at most 12,400 / lag degrees
-  hotter than that, which is 69 on the default block. On a fast, hot block this says nothing, since
-  it allows more than the 420 degrees that full power holds.
-- A healthy block never gets a fault, whatever its lag and delay and however it's driven, even with a
-  noisy sensor. Healthy means that both parts have worked ever since the start or the last `RESET`.
-- A command that the controller refuses changes nothing. Only `TARGET`, `RUN` and a running program
-  change the target, and only `SENSOR` and `HEATER` break or mend a part.
+  program runs only in automatic.
+- Starting a `ready` or `done` program makes the target the reading, or 400 if that's lower.
+- A segment never ends until the reading has been within the band of its temperature for its whole soak,
+  though the seconds needn't be in a row. Only time adds to the count or moves on to a later segment.
+- Once the target is at the temperature, every second within the band counts, and the segment ends as
+  soon as its count is full. A fault pauses the program, and that second isn't counted.
+- A program moves the target only toward the segment's temperature, never past it, and no faster than the
+  rate, rounded up to a hundredth each second. It doesn't move it further from a reading that trails by
+  more than the band. That a ramp keeps up its rate is only tested.
+
+**Faults**
+- A missing reading is a fault at once. During any fault the heater is off, though power that's already
+  on its way still arrives.
+- Only `RESET` ends a fault. It needs a reading, and doesn't restart the heater.
+- `fast_fall` latches exactly when a reading is too far under the controller's running estimate of the
+  coolest that a block could be. Otherwise `no_rise` and `no_fall` latch exactly when its count of power
+  that the reading hasn't answered passes 3,000 percent-seconds. That holds in any mode, and until there's
+  a fault only time changes the estimate or the count, so repeating a command doesn't put one off.
+- A loose sensor gets a fault within 5 seconds from a reading of 200 or more, 10 from 100 or more, and 30
+  from 50 or more, unless the sensor is changed. A `RESET` starts the time again, from the reading then.
+- A stuck or loose sensor lets the block get only so hot, until the sensor is changed or a fault is
+  reset. Take its reading plus 21 degrees, or where the power already on its way would take the block,
+  whichever is higher. The block gets at most 12,400 / lag degrees hotter than that, which is 69 on the
+  default block. **That's no protection on a hot block,** since it allows the 420 degrees of full power
+  from a reading of about 330 on the default block, and about 190 at `--lag 60`. Nor does it promise a
+  fault, and a stuck sensor may never get one.
+- A healthy block never gets a fault, even with a noisy sensor. Healthy means that the heater and the
+  sensor have both worked ever since the start or the last `RESET`.
+
+**Everything else**
+- A line that's refused, or that can't be parsed, changes nothing.
+- Only `TARGET`, `RUN` and a running program change the target, and only `SENSOR` and `HEATER` break or
+  mend a part.
+- Nothing reaches the controller but a caller's latest line, and the passing of time.
 - The server's own arithmetic and indexes stay in range, apart from the 64-bit counts of seconds. That
   proposed gains fit their range is checked on every run.
 
 **Where the proofs stop.** They cover a command once it has been parsed, and each simulated second.
-The compiler checks that only two short functions reach the controller, `talk.respond` for a command
-and `clock.advance` for time. It's proved that they do nothing to it but run the caller's latest line,
-or the seconds that are passed, and that a line that's refused or can't be parsed changes nothing. How
-many seconds the clock passes, and that a line isn't run twice, are only tested. Of the parser, it's
-proved only that no other line is read as `RESET`, as `RUN` or as setting the limit. Going back after a
-run is proved of the controller, and that `TUNE`, `ABORT` and `STEP` add nothing to it is tested. The
-same goes for how a program takes over, moves the target and counts every good second. The temperatures
-are those of the simulated block. src/health.stet, src/runaway.stet and src/deadline.stet have the
-arguments about a healthy block, a broken sensor and how soon a loose one is noticed.
+- It's proved that no other line is read as `RESET`, as `RUN` or as setting the limit. The rest of reading
+  a line, including its numbers, is only tested. So are the replies, that a line isn't run twice, and how
+  many seconds the clock passes.
+- Some rules are proved of the controller alone, and it's only tested that commands and the clock add
+  nothing to them: what a takeover starts with, going back after a tuning run, how a program moves the
+  target, and that every good second of a soak counts.
+
+src/health.stet, src/runaway.stet and src/deadline.stet have the arguments about a healthy block, a broken
+sensor and how soon a loose one is noticed.
 
 ## What's only tested
 - How soon a stuck sensor, a loose one below 50 or a dead heater is noticed, and the peaks in the
