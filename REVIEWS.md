@@ -18,8 +18,11 @@ fresh server at `--speed 0`, and "tune" means `TARGET 200`, `TUNE`, `STEP 3600`,
    - `POWER 100`, `STEP 30`, `PROGRAM 5 50/1/60`, `RUN`, `STEP 3600` takes over at a reading of 62 and
      peaks at 155. With 70 in place of 50 it peaks at only 103, since the loop keeps all the manual power
      when that's driving the block away from the target. `AUTO` peaks at 147. Tuned gains give 103.
+     It happens from cold too, if the first segment is at the reading: `POWER 100`,
+     `PROGRAM 5 20/1/0 50/1/60`, `RUN`, `STEP 3600` peaks at 125, but at 50 without that segment.
 2. **A stuck sensor may never turn the heater off,** though SPEC.md says that a broken one does.
    - `POWER 100`, `STEP 3600`, `SENSOR stuck`, `STEP 3600` leaves full power on, with the block at 420.
+     So does `TARGET 400`, `TUNE`, `STEP 550`, `SENSOR stuck`, `STEP 3000`, with the run still going.
    - A limit can hide one. Tune, `AUTO`, `STEP 3600`, `LIMIT 50`, `SENSOR stuck`, `TARGET 400`,
      `STEP 3600` gives `fault=none`, with the block at 220. Without the limit it gets `no_rise`.
    - At 5% or less from cold, a loose sensor or a dead heater isn't noticed either. Tune, `LIMIT 5`,
