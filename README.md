@@ -194,7 +194,7 @@ the loop would ask for if there were no error.
 - The loop never raises the power above the limit, and nor does going back to automatic after a tuning run.
 - Every second in automatic ends within the limit, apart from the first after a switch from manual. If
   that one ends above the limit, it has brought the power down by half a point.
-- Unless `ki` is 0, each of those seconds leaves no more accumulated power than the limit.
+- Unless `ki` is 0, every second in automatic leaves no more accumulated power than the limit.
 
 **Gains and tuning**
 - Only `GAINS` and `ACCEPT` change the gains in use, and neither can during a tuning run.
@@ -251,6 +251,8 @@ the loop would ask for if there were no error.
 - Some rules are proved of the controller alone, and it's only tested that commands and the clock add
   nothing to them: what a takeover starts with, going back after a tuning run, how a program moves the
   target, and that every good second of a soak counts.
+- Two are proved of the PID loop alone: that accumulated power stays within the limit, and how the rate
+  for `kd` is smoothed. That the controller gives the loop the right gains and readings is only tested.
 
 src/health.stet, src/runaway.stet and src/deadline.stet have the arguments about a healthy block, a broken
 sensor and how soon a loose one is noticed.
