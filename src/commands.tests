@@ -1,5 +1,5 @@
 import ./block { Block, Delay, Lag }
-import ./helpers { Script, Seconds, bench_after, send, send_all, tune_at_200 }
+import ./helpers { Script, Seconds, bench_after, peak, send, send_all, tune_at_200 }
 import ./units { Degrees, Percent, Power, Target }
 
 test "manual power heats the block" {
@@ -144,7 +144,7 @@ test "taking over from a warm-up by hand doesn't overshoot" {
   expect send(edit bench, "AUTO").contains(" mode=auto target=200.00 reading=117.25 power=100.00 ")
   bench.run(900)
   expect (bench.sensor.last - 200).abs() <= 0.1
-  expect bench.recent_samples(900).map(sample => sample.block).max() is some(peak) and peak <= 205
+  expect bench.recent_samples(900).all(sample => sample.block <= 205)
 }
 
 test "a block that manual holds at its target stays there, and takes a small correction" {
@@ -189,8 +189,7 @@ test "how hot a tuned block gets after a takeover from full power" {
     while bench.sensor.last < reading { bench.run(1) }
 
     send_all(edit bench, ["AUTO", "STEP 3600"])
-    peak = bench.recent_samples(3600).map(sample => sample.block).max() else panic("it has run")
-    expect (peak - Degrees(peaks[index])).abs() <= 0.5
+    expect (peak(bench) - Degrees(peaks[index])).abs() <= 0.5
   }
 }
 
@@ -601,6 +600,26 @@ test "however a run ends, it gives back the manual power, or what the loop had a
 
   send_all(edit bench, ["TARGET 400", "STEP 1"])
   expect bench.controller.power == if mode == "auto" { 45.5 } else { 45 }
+}
+
+test "a run doesn't bring back the power of a warm-up by hand" {
+  var bench = bench_after(["POWER 100", "STEP 100", "TARGET 200", "TUNE"])
+  expect send(edit bench, "STEP 3600")
+    .contains(" mode=manual target=200.00 reading=200.00 power=45.00 tuning=settled ")
+  expect peak(bench) <= 215
+
+  for (before, after) in [(100, 45), (30, 30)] {
+    send_all(edit bench, ["POWER {before}", "TUNE"])
+    expect send(edit bench, "ABORT").contains(" power={after}.00 ")
+  }
+}
+
+test "nor the power that the loop had for a hotter target" {
+  var bench = bench_after(["TARGET 380", "AUTO", "STEP 3600", "STEP 3600", "TARGET 50", "TUNE"])
+  expect send(edit bench, "STEP 900").contains(" tuning=running ")
+  expect send(edit bench, "STEP 3600")
+    .contains(" mode=auto target=50.00 reading=50.00 power=7.50 tuning=settled ")
+  expect peak(bench) <= 75
 }
 
 test "a block that was holding its target doesn't sag after a run" {

@@ -2,6 +2,7 @@
 import ./bench { Bench }
 import ./commands
 import ./protocol { Command }
+import ./units { Degrees }
 
 pub type Seconds = Int where 1 <= it <= 120
 
@@ -25,4 +26,9 @@ pub fn bench_after(lines: [Str]) -> Bench {
   var bench = Bench()
   send_all(edit bench, lines)
   bench
+}
+
+// The hottest that the block has been in the last hour.
+pub fn peak(bench: Bench) -> Degrees {
+  bench.recent_samples(3600).map(sample => sample.block).max() else panic("no time has passed")
 }
