@@ -10,6 +10,11 @@ pub fn holding_power(reading: Reading) -> Percent {
   Percent.units((reading - ambient).units / degrees_per_percent)
 }
 
+// Whether this power would hold a block no hotter than the temperature, or else is off.
+pub spec fn holds_at_most(power: Power, temperature: Degrees) -> Bool {
+  power == 0 or 2000 + 4 * power.units <= temperature.units
+}
+
 pub const min_lag = 60
 pub type Lag = Int where min_lag <= it <= 300  // seconds
 pub type Delay = Int where 5 <= it <= 20       // seconds

@@ -1,4 +1,5 @@
 // The controller. It knows the block only by the readings that it's given, one each second.
+import ./block { holds_at_most }
 import ./pid { Gains, Loop }
 import ./program { Plan, Program, has_kept_place, has_soaked_fairly, is_running }
 import ./tuner { Proposal, Run }
@@ -91,6 +92,15 @@ pub type Controller {
   // **The limit.** Nothing that ends in automatic has raised the power above it.
   claim every pub method {
     if @mode is :automatic(_) and @power > @limit { @power <= old @power }
+  }
+
+  // **No old power.** However a run ends, neither the heater nor the loop is left with more power
+  // than holds the target.
+  claim every pub method {
+    if old @mode is :tuning(_, _) and @mode is not :tuning(_, _) {
+      holds_at_most(@power, @target)
+        and if @mode is :automatic(started) { holds_at_most(started.resting_power(), @target) }
+    }
   }
 
   // **Going back.** Unless it faults, a run ends in the mode and at the power that it saved. In
