@@ -29,6 +29,7 @@
     target.
 11. The loop never raises the power above my limit.
 12. Only `LIMIT` changes the limit.
+13. A tuning run never ends with more power than holds its target.
 
 ## Other rules
 - Gains, the limit and the program live in memory. A restart is a new bench: a cold block, the factory
@@ -52,9 +53,6 @@
 - A late takeover eases in like any other, so on a fast block `AUTO` from full power can overshoot.
 - During a tuning run, `TUNE`, `AUTO`, `MANUAL`, `RUN`, `POWER`, `TARGET`, `ACCEPT` and setting the
   gains or the limit are refused. The run goes on if its caller leaves.
-- A run that ends without a fault goes back to the mode that it began in. Manual gets its earlier
-  power back, and automatic eases in from the power that the loop had accumulated, or from the limit if
-  that's lower.
 - A run may use all 3,600 seconds of its hour, and times out in the next one.
 - A proposal stays until another run settles, so `ACCEPT` after a failed run takes the earlier one.
 - A heater that's on or off for less than five seconds is chattering, and that swing isn't regular.

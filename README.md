@@ -83,6 +83,11 @@ and after an hour of silence.
 then proposes gains by the Tyreus-Luyben rule. Otherwise `tuning` ends as `irregular` (20 swings),
 `timed_out` (an hour), `aborted` or `faulted`. For an irregular run, try `SENSOR noisy` at `TARGET 50`.
 
+**After a run** that ends without a fault, the controller goes back to the mode that it began in. It gets
+the lower of two powers. One is what it had before: the manual power, or what the loop had accumulated.
+The other holds the target, and is (target − 20) / 4, rounded down to a hundredth and at least 0.
+Automatic eases in from there, whatever the gains, or from the limit if that's lower.
+
 **Taking over.** If the manual power is driving the block toward the target, `AUTO` starts the loop as
 if it had been holding the present reading, so the extra push doesn't come out later as overshoot.
 That goes for cooling down too. With a `ki` of 0 it keeps the whole manual power, since nothing could
@@ -200,8 +205,10 @@ the loop would ask for if there were no error.
 - Only `GAINS` and `ACCEPT` change the gains in use, and neither can during a tuning run.
 - The proposal changes only when a run settles, and it always has four regular swings. Measuring the
   swings, and working out the gains from them, are only tested.
-- A run that ends without a fault goes back to the mode that it began in. Manual gets its earlier power.
-  Automatic eases in from its accumulated power, or from the limit if that's lower.
+- A run never ends with more power than holds its target, at the heater or accumulated in the loop.
+- A run that ends without a fault goes back to the mode that it began in, with its earlier manual or
+  accumulated power, or the power that holds the target if that's lower. Automatic eases in from that, or
+  from the limit if that's lower still.
 - The smoothed rate that `kd` acts on gets at least a quarter nearer to the reading's real rate each
   second, so it dies away while the reading is still. Working out the power from it is only tested.
 

@@ -10,6 +10,9 @@ pub fn holding_power(reading: Reading) -> Percent {
   Percent.units((reading - ambient).units / degrees_per_percent)
 }
 
+// The nearest that the heater can come to that.
+pub fn heater_power_for(temperature: Reading) -> Power { holding_power(temperature).clamp(0, 100) }
+
 // Whether this power would hold a block no hotter than the temperature, or else is off.
 pub spec fn holds_at_most(power: Power, temperature: Degrees) -> Bool {
   power == 0 or 2000 + 4 * power.units <= temperature.units

@@ -419,7 +419,7 @@ test "repeating a command doesn't put off no_rise" {
     ["POWER 0", "POWER 100"],
     ["GAINS 8 0 0", "GAINS 9 0 0"],
     ["TUNE"],
-    ["TUNE", "ABORT"],
+    ["TUNE", "ABORT", "POWER 100"],
     ["PROGRAM 400 400/600/0", "RUN", "PAUSE", "STOP"],
     ["SENSOR ok", "SENSOR stuck", "HEATER dead", "HEATER ok"],
     ["STATUS", "TREND 1", "PROPOSAL", "ACCEPT", "RESET"],
@@ -581,13 +581,16 @@ fn finish_run(edit bench: Bench) {
   while bench.controller.outcome is :running { bench.run(1) }
 }
 
-test "however a run ends, it gives back the manual power, or what the loop had accumulated" {
+test "however a run ends, it gives back the power that it saved, or less if less holds the target" {
   mode = each("manual", "auto")
-  (lines, outcome): (List<Str>, Str) = each(
-    (["TARGET 200", "TUNE"], "settled"),
-    (["TARGET 50", "SENSOR noisy", "TUNE"], "irregular"),
-    (["TARGET 10", "TUNE"], "timed_out"),
-    (["TARGET 200", "TUNE", "STEP 50", "ABORT"], "aborted"),
+  (lines, outcome, power): (List<Str>, Str, Power) = each(
+    (["TARGET 200", "TUNE"], "settled", 45),
+    (["TARGET 300", "TUNE"], "settled", 45),
+    (["TARGET 100", "TUNE"], "settled", 20),
+    (["TARGET 50", "SENSOR noisy", "TUNE"], "irregular", 7.5),
+    (["TARGET 10", "TUNE"], "timed_out", 0),
+    (["TARGET 200", "TUNE", "STEP 50", "ABORT"], "aborted", 45),
+    (["TARGET 199.99", "TUNE", "STEP 50", "ABORT"], "aborted", 44.99),
   )
 
   // With no ki the loop keeps its 45%, while the error takes its power above that.
@@ -596,10 +599,10 @@ test "however a run ends, it gives back the manual power, or what the loop had a
   send_all(edit bench, lines)
   finish_run(edit bench)
   status = send(edit bench, "STATUS")
-  expect status.contains(" mode={mode} ") and status.contains(" power=45.00 tuning={outcome} ")
+  expect status.contains(" mode={mode} ") and status.contains(" power={power} tuning={outcome} ")
 
   send_all(edit bench, ["TARGET 400", "STEP 1"])
-  expect bench.controller.power == if mode == "auto" { 45.5 } else { 45 }
+  expect bench.controller.power == if mode == "auto" { power + 0.5 } else { power }
 }
 
 test "a run doesn't bring back the power of a warm-up by hand" {

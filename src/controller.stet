@@ -3,13 +3,13 @@ import ./block { holds_at_most }
 import ./pid { Gains, Loop }
 import ./program { Plan, Program, has_kept_place, has_soaked_fairly, is_running }
 import ./tuner { Proposal, Run }
-import ./units { Power, Reading, Target }
+import ./units { Percent, Power, Reading, Target }
 import ./watchdog { Watchdog }
 
 pub type Mode = manual | automatic(Loop) | tuning(Run, Resume) | faulted(Fault)
 pub type Fault = sensor_open | fast_fall | no_rise | no_fall
 
-// Where the controller goes back to when a tuning run ends.
+// Where the controller goes back to when a tuning run ends, and with how much power at most.
 pub data Resume { is_automatic: Bool, power: Power }
 
 // How the latest tuning run went.
@@ -103,16 +103,17 @@ pub type Controller {
     }
   }
 
-  // **Going back.** Unless it faults, a run ends in the mode and at the power that it saved. In
-  // automatic, that's cut to the limit.
+  // **Going back.** Unless it faults, a run ends in the mode that it saved, with the saved power or
+  // the one that holds the target, whichever is lower. In automatic, that's cut to the limit.
   claim every pub method {
     if old @mode is :tuning(_, resume) {
+      lower = min(resume.power.units, max(@target.units - 2000, 0) / 4)
       match @mode {
         :tuning(_, kept) => kept == resume
-        :manual => not resume.is_automatic and @power == resume.power
+        :manual => not resume.is_automatic and @power.units == lower
         :automatic(started) => resume.is_automatic
-          and @power == min(resume.power, @limit)
-          and started == Loop(resume.power)
+          and @power.units == min(lower, @limit.units)
+          and started == Loop(Percent.units(lower))
         :faulted(_) => @outcome is :faulted
       }
     }
@@ -228,9 +229,11 @@ pub fn Controller.abort_tuning(edit self) {
 fn Controller.end_tuning(edit self, outcome: Outcome, resume: Resume) {
   proved require @mode is :tuning(_, _) and outcome is not :running
 
+  // The saved power may have been meant for a warm-up, or for a hotter target.
+  power = min(resume.power, block.heater_power_for(@target))
   @outcome = outcome
-  @power = if resume.is_automatic { min(resume.power, @limit) } else { resume.power }
-  @mode = if resume.is_automatic { :automatic(Loop(resume.power)) } else { :manual }
+  @power = if resume.is_automatic { min(power, @limit) } else { power }
+  @mode = if resume.is_automatic { :automatic(Loop(power)) } else { :manual }
 }
 
 pub fn Controller.accept_proposal(edit self) {

@@ -57,7 +57,7 @@ pub fn Loop.taking_over(gains: Gains, target: Target, reading: Reading, power: P
   // With no ki, nothing would build the accumulated power up again as the block got there.
   var kept = power
   if gains.ki > 0 and reading != target {
-    holding = block.holding_power(reading).clamp(0, 100)
+    holding = block.heater_power_for(reading)
     kept = if reading < target { min(power, holding) } else { max(power, holding) }
   }
 
