@@ -1,7 +1,7 @@
 // These tests drive programs as a caller would.
 import ./bench { Bench, Heater }
 import ./block { Block, Delay, Lag }
-import ./helpers { Seconds, bench_after, send, send_all, tune_at_200 }
+import ./helpers { Seconds, bench_after, peak, send, send_all, tune_at_200 }
 import ./sensor
 import ./units { Power }
 
@@ -206,6 +206,24 @@ test "an old target doesn't make a program with a wide band overheat the block" 
   bench.run(3000)
   expect progress(edit bench).starts_with("OK program=done ")
   expect bench.recent_samples(3600).all(sample => sample.block <= 51)
+}
+
+test "nor does the old reading of a sensor that was stuck" {
+  var bench = bench_after(tune_at_200 + ["TARGET 300", "AUTO", "STEP 3600", "SENSOR stuck"])
+  send_all(edit bench, ["TARGET 20"])
+  expect send(edit bench, "STEP 3600").ends_with(" fault=no_fall")
+  send_all(edit bench, ["SENSOR ok"])
+  expect send(edit bench, "AUTO") == "ERR faulted"
+  expect send(edit bench, "RESET").contains(" mode=manual target=20.00 reading=300.00 ")
+  expect send(edit bench, "RUN") == "ERR no_program"
+  send_all(edit bench, ["PROGRAM 5 50/1/60"])
+  for line in ["RUN", "AUTO"] { expect send(edit bench, line) == "ERR stale_reading" }
+
+  bench.run(1)
+  expect send(edit bench, "RUN").contains(" mode=auto target=20.00 ")
+  bench.run(3600)
+  expect progress(edit bench).starts_with("OK program=done ")
+  expect peak(bench) <= 51
 }
 
 test "resuming with a wide band keeps the target, however far that is from the program" {
