@@ -101,6 +101,9 @@ pub fn Bench.run(edit self, seconds: Step) {
   // **A full soak.** `tick` says which seconds count, and no more count than have passed.
   claim 0 <= total_soaked(@controller.program) - total_soaked(old @controller.program) <= seconds
 
+  // **No old reading.** The latest reading is from the sensor as it is now.
+  claim @sensor.last_condition == @sensor.condition
+
   // **No false alarm.** A healthy block doesn't get a fault, however long it runs.
   claim if is_healthy(old self) { is_healthy(self) and @controller.mode is not :faulted(_) }
 
@@ -119,6 +122,7 @@ pub fn Bench.run(edit self, seconds: Step) {
   for done in 0..seconds {
     invariant has_not_jumped(old @controller, @controller, done)
     invariant if done == 0 { identical(@controller, old @controller) }
+    invariant if done > 0 { @sensor.last_condition == @sensor.condition }
     invariant if done > 0 and @controller.mode is :automatic(regulator) {
       has_kept_to_limit(old @controller, @controller, done) and not regulator.has_just_taken_over
     }

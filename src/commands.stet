@@ -15,6 +15,9 @@ spec fn has_switched(before: Mode, after: Mode) -> Bool {
 }
 
 pub fn run(edit bench: Bench, command: Command) -> Text {
+  spec was_stale = old bench.sensor.last_condition is :stuck | :loose
+    and old bench.sensor.condition is :ok | :noisy
+
   // **No jump.** A switch leaves the power alone, and a new loop begins with its smallest step.
   // Only time moves a running loop's power, or widens its step.
   claim if command is :automatic | :manual {
@@ -65,6 +68,16 @@ pub fn run(edit bench: Bench, command: Command) -> Text {
   claim if command is :reset and succeeds {
     bench.controller.mode is :manual and bench.controller.power == 0
   }
+
+  // **No old reading.** Nothing starts the loop or a program from the reading of a stuck or loose
+  // sensor that has since been mended. Only time brings a new reading.
+  claim if was_stale {
+    (old bench.controller.mode is not :manual or bench.controller.mode is not :automatic(_))
+      and (is_running(old bench.controller.program) or not is_running(bench.controller.program))
+  }
+
+  claim bench.sensor.last_condition
+    == if command is :step(_) { bench.sensor.condition } else { old bench.sensor.last_condition }
 
   // **Stored gains.** Only GAINS and ACCEPT change the gains, and not during a run. The proposal
   // changes only when a run settles.

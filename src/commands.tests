@@ -1,5 +1,6 @@
 import ./block { Block, Delay, Lag }
 import ./helpers { Script, Seconds, bench_after, peak, send, send_all, tune_at_200 }
+import ./sensor { Condition }
 import ./units { Degrees, Percent, Power, Target }
 
 test "manual power heats the block" {
@@ -808,6 +809,26 @@ test "after a reset, a mended block is healthy whatever came before" (
     _ = run(edit bench, command) catch _ {}
     bench.run(pause)
     expect bench.controller.mode is not :faulted(_)
+  }
+}
+
+// Each round may pass no time at all, so that a start can come straight after a change of sensor.
+test "with a working sensor, AUTO and RUN only ever start from the block's real temperature" (
+  rounds: List<(Condition, Seconds?)>,
+) {
+  var bench = bench_after(["PROGRAM 5 50/1/60", "POWER 100", "STEP 60"])
+  for (condition, pause) in rounds {
+    for line in ["SENSOR {condition.name}", "RESET"] { _ = send(edit bench, line) }
+    if pause is some(seconds) { bench.run(seconds) }
+    if condition is not :ok | :noisy { continue }
+
+    for line in ["AUTO", "RUN"] {
+      var trial = copy bench
+      if send(edit trial, line).starts_with("OK") {
+        expect trial.controller.reading is some(seen)
+          and (seen - trial.block.temperature()).abs() <= 4
+      }
+    }
   }
 }
 

@@ -16,6 +16,7 @@ pub type Condition =
 pub type Sensor {
   pub condition: Condition = :ok,
   pub readonly last: Reading = block.ambient,
+  pub readonly last_condition: Condition = :ok,  // when it was last read
   noise: random.Rng,
 }
 
@@ -40,7 +41,9 @@ pub fn Sensor.measure(edit self, truth: Reading) -> Reading? {
   require 20 <= truth <= 420
   claim @follows(old self, truth)
   claim result == if @condition is :open { none } else { @last }
+  claim @last_condition == @condition
 
+  @last_condition = @condition
   @last = match @condition {
     :ok => truth
     :noisy => truth + Degrees.units(@noise.between(-max_noise.units, max_noise.units))
