@@ -30,6 +30,7 @@
 11. The loop never raises the power above my limit.
 12. Only `LIMIT` changes the limit.
 13. A tuning run never ends with more power than holds its target.
+14. `RUN` and `AUTO` never start from the old reading of a stuck or loose sensor that I've since mended.
 
 ## Other rules
 - Gains, the limit and the program live in memory. A restart is a new bench: a cold block, the factory
@@ -69,6 +70,8 @@
   of a `no_rise` or `no_fall` that's due in the same second.
 - `SENSOR` takes effect at the next second's reading, so after `SENSOR ok` a second has to pass before
   an open sensor's fault can be reset.
+- `AUTO` and `RUN` get `stale_reading` even if the loop or the program is already running, which then
+  goes on. A sensor that's mended and broken again before the next second counts as still broken.
 - Only readings after a `RESET` count toward `fast_fall`. So if a sensor is still loose and has cooled
   to the room, resetting and heating leaves it to `no_rise`, within rule 4's limit.
 - A loose sensor's reading never rises, even if noise had left it below the room's temperature.

@@ -75,9 +75,9 @@ otherwise. Degrees and percents may have two decimal places, and gains four.
 | `TREND seconds` | Replies `OK n`, and then a line for each of the last n seconds, up to 3600. `block` is the true temperature. |
 
 A refusal is `ERR` and one of `bad_argument`, `not_manual`, `tuning`, `not_tuning`, `no_proposal`,
-`no_program`, `running`, `not_running`, `faulted`, `no_fault` or `sensor_open`. The connection is closed
-after `ERR unknown` (not a command), `ERR too_long` (over 256 bytes) and `ERR full` (too many callers),
-and after an hour of silence.
+`no_program`, `running`, `not_running`, `faulted`, `no_fault`, `sensor_open` or `stale_reading`. The
+connection is closed after `ERR unknown` (not a command), `ERR too_long` (over 256 bytes) and `ERR full`
+(too many callers), after an hour of silence, and when a line is left unfinished for 30 seconds.
 
 **Tuning.** A run has `settled` once four swings in a row agree within 20% in period and height. It
 then proposes gains by the Tyreus-Luyben rule. Otherwise `tuning` ends as `irregular` (20 swings),
@@ -132,6 +132,10 @@ for a tuned loop that's holding 200:
 | 60 | 20 | 202 | 341 |
 | 180 | 10 | 202 | 263 |
 | 300 | 20 | 201 | 241 |
+
+**After you mend a stuck or loose sensor,** its old reading stands until the next second. Until then `AUTO`
+and `RUN` get `ERR stale_reading`, unless they have another refusal. **Starting on a sensor that's still
+broken goes by its reading,** however wrong that is: if it's stuck at 300, a program starts from 300.
 
 ## The power limit
 `LIMIT 60` keeps the loop to 60% from the next second, with or without a program. Error doesn't pile up
@@ -228,6 +232,8 @@ the loop would ask for if there were no error.
 - A missing reading is a fault at once. During any fault the heater is off, though power that's already
   on its way still arrives.
 - Only `RESET` ends a fault. It needs a reading, and doesn't restart the heater.
+- `AUTO` and `RUN` are refused while the latest reading came from a stuck or loose sensor that's now `ok`
+  or `noisy`, and the next second ends that. Which refusal they get is only tested.
 - `fast_fall` latches exactly when a reading is too far under the controller's running estimate of the
   coolest that a block could be. Otherwise `no_rise` and `no_fall` latch exactly when its count of power
   that the reading hasn't answered passes 3,000 percent-seconds. That holds in any mode, and until there's

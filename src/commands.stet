@@ -22,7 +22,9 @@ pub fn run(edit bench: Bench, command: Command) -> Text {
   // Only time moves a running loop's power, or widens its step.
   claim if command is :automatic | :manual {
     bench.controller.power == old bench.controller.power
-      and succeeds == (old bench.controller.mode is :manual | :automatic(_))
+      and succeeds
+        == (old bench.controller.mode is :manual | :automatic(_)
+          and (command is :manual or not was_stale))
   }
 
   claim if command is :manual and succeeds { bench.controller.mode is :manual }
@@ -108,7 +110,8 @@ pub fn run(edit bench: Bench, command: Command) -> Text {
     bench.controller.power == old bench.controller.power
       and succeeds
         == (old bench.controller.mode is :manual | :automatic(_)
-          and old bench.controller.program is not none)
+          and old bench.controller.program is not none
+          and not was_stale)
       and (fails
         or (is_running(bench.controller.program) and bench.controller.mode is :automatic(_)))
   }
@@ -198,7 +201,7 @@ pub fn run(edit bench: Bench, command: Command) -> Text {
     :status | :trend(_) => {}
     :show_limit | :show_gains | :show_proposal | :show_program | :show_progress => {}
     :set_target(target) => bench.controller.set_target(target)
-    :automatic => bench.controller.switch_to_automatic()
+    :automatic => bench.controller.switch_to_automatic(bench.sensor.is_stale())
     :manual => bench.controller.switch_to_manual()
     :set_power(power) => bench.controller.set_power(power)
     :set_limit(limit) => bench.controller.set_limit(limit)
@@ -207,7 +210,7 @@ pub fn run(edit bench: Bench, command: Command) -> Text {
     :abort => bench.controller.abort_tuning()
     :accept => bench.controller.accept_proposal()
     :store_program(plan) => bench.controller.store_program(plan)
-    :run_program => bench.controller.run_program()
+    :run_program => bench.controller.run_program(bench.sensor.is_stale())
     :pause_program => bench.controller.pause_program()
     :stop_program => bench.controller.stop_program()
     :reset => bench.controller.reset()

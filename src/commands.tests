@@ -380,6 +380,31 @@ test "a reading from before a reset isn't one to fall from" {
     .ends_with(" mode=manual target=20.00 reading=26.54 power=0.00 tuning=never_run fault=none")
 }
 
+test "AUTO and RUN wait for a new reading once a stuck or loose sensor is mended, in either mode" {
+  var bench = bench_after(["PROGRAM 5 50/1/60", each("MANUAL", "AUTO", "RUN")])
+  send_all(edit bench, ["SENSOR {each("stuck", "loose")}", "STEP 1"])
+  send_all(edit bench, [each("STATUS", "SENSOR open"), "SENSOR {each("ok", "noisy")}"])
+  line: Text = each("AUTO", "RUN")
+  expect send(edit bench, line) == "ERR stale_reading"
+  send_all(edit bench, ["STEP 1", line])
+}
+
+test "they go by the reading of a sensor that's still broken, or that gave none while it was" {
+  broken: Text = each("SENSOR stuck", "SENSOR loose")
+  lines: List<Text> = each(
+    [broken, "STEP 1"],
+    [broken, "STEP 1", "SENSOR ok", broken],
+    ["STEP 1", broken, "SENSOR ok"],
+  )
+  var bench = bench_after(["PROGRAM 5 50/1/60"] + lines)
+  expect send(edit bench, each("AUTO", "RUN")).contains(" mode=auto ")
+}
+
+test "a stale reading doesn't stop a tuning run, whose refusal comes first" {
+  var bench = bench_after(["PROGRAM 5 50/1/60", "SENSOR stuck", "STEP 1", "SENSOR ok", "TUNE"])
+  expect send(edit bench, each("AUTO", "RUN")) == "ERR tuning"
+}
+
 test "a sensor that sticks above the target is noticed too, and again after a reset" {
   var bench = bench_after(["TARGET 200", "AUTO", "STEP 3600", "SENSOR stuck", "TARGET 100"])
   expect send(edit bench, "STEP 120")
@@ -388,7 +413,7 @@ test "a sensor that sticks above the target is noticed too, and again after a re
   expect send(edit bench, "STEP 120").ends_with(" fault=no_fall")
 
   // The reading leaps down when the sensor is mended, and that mustn't count against it.
-  send_all(edit bench, ["SENSOR ok", "RESET", "AUTO"])
+  send_all(edit bench, ["SENSOR ok", "RESET", "STEP 1", "AUTO"])
   expect send(edit bench, "STEP 3600").ends_with(" fault=none")
 }
 

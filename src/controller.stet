@@ -21,6 +21,7 @@ pub type Refusal =
   | faulted
   | no_fault
   | sensor_open
+  | stale_reading
   | tuning
   | not_tuning
   | no_proposal
@@ -172,11 +173,12 @@ pub fn Controller.switch_to_manual(edit self) {
   @mode = :manual
 }
 
-pub fn Controller.switch_to_automatic(edit self) {
+// The controller can't see that its sensor has been mended, so it's told if its reading is stale.
+pub fn Controller.switch_to_automatic(edit self, is_stale: Bool) {
   // **No jump.** The power stays where it is, and `sample` then keeps within `max_change`.
   claim @power == old @power
-  claim succeeds == (old @mode is :manual | :automatic(_))
-  claim if old @mode is :manual {
+  claim succeeds == (old @mode is :manual | :automatic(_) and not is_stale)
+  claim if succeeds and old @mode is :manual {
     @mode is :automatic(started)
       and @reading is some(seen)
       and started == Loop.taking_over(@gains, @target, seen, @power)
@@ -184,6 +186,7 @@ pub fn Controller.switch_to_automatic(edit self) {
 
   @check_ready()
   reading = @reading else panic("with no reading there's a fault")
+  if is_stale { fail Refusal.stale_reading }
   if @mode is :manual {
     @mode = :automatic(Loop.taking_over(@gains, @target, reading, @power))
   }
@@ -252,7 +255,7 @@ pub fn Controller.store_program(edit self, take plan: Plan) {
   @program = Program(plan)
 }
 
-pub fn Controller.run_program(edit self) {
+pub fn Controller.run_program(edit self, is_stale: Bool) {
   // **No jump.** It takes over as `switch_to_automatic` does, but toward the segment's temperature.
   claim @power == old @power
   claim if succeeds and old @mode is :manual {
@@ -266,6 +269,7 @@ pub fn Controller.run_program(edit self) {
   @check_ready()
   reading = @reading else panic("with no reading there's a fault")
   edit stored = @program else fail Refusal.no_program
+  if is_stale { fail Refusal.stale_reading }
   if stored.state is :running { return }
 
   @target = stored.start(@target, reading)

@@ -345,8 +345,8 @@ test "other commands work as ever while a program runs" {
 
 // ## Against a plain model
 
-// The rules as the ticket words them. It's told the readings and the faults, and works out the
-// rest.
+// The rules as the ticket words them. It's told the readings, which of them are stale, and the
+// faults, and works out the rest.
 type Model {
   plan: Plan,
   state: Str = "ready",
@@ -451,11 +451,12 @@ fn expect_answer(edit bench: Bench, line: Str, refusal: Str?) -> Bool {
 fn act(edit bench: Bench, edit model: Model, action: Action) {
   tuning: Str? = if bench.controller.mode is :tuning(_, _) { "tuning" } else { none }
   busy: Str? = if bench.controller.mode is :faulted(_) { "faulted" } else { tuning }
+  stale: Str? = if bench.sensor.is_stale() { "stale_reading" } else { none }
   running: Str? = if model.state == "running" { "running" } else { none }
   is_under_way = model.state == "running" or model.state == "paused"
   idle: Str? = if is_under_way { none } else { "not_running" }
   match action {
-    :run => if expect_answer(edit bench, "RUN", busy) { model.run(bench.sensor.last) }
+    :run => if expect_answer(edit bench, "RUN", busy else stale) { model.run(bench.sensor.last) }
     :pause => if expect_answer(edit bench, "PAUSE", idle) { model.state = "paused" }
     :stop => if expect_answer(edit bench, "STOP", idle) { model.make_ready() }
     :store(band, legs) => {
@@ -468,7 +469,7 @@ fn act(edit bench: Bench, edit model: Model, action: Action) {
       send_all(edit bench, ["POWER {power}"])
       if model.state == "running" { model.state = "paused" }
     }
-    :auto => _ = expect_answer(edit bench, "AUTO", busy)
+    :auto => _ = expect_answer(edit bench, "AUTO", busy else stale)
     :target(target) => if expect_answer(edit bench, "TARGET {target}", tuning else running) {
       model.target = target
     }

@@ -23,6 +23,11 @@ pub type Sensor {
 // The seed is fixed, so the same commands always give the same readings.
 pub fn Sensor.new() -> Sensor { Sensor { noise: random.new(1) } }
 
+// Whether it has been mended since its last reading, which may have been far from the truth.
+pub fn Sensor.is_stale(self) -> Bool {
+  @last_condition is :stuck | :loose and @condition is :ok | :noisy
+}
+
 // What a loose sensor reads a second later, in hundredths of a degree.
 pub spec fn loosened(reading: Int) -> Int { reading - (max(reading - 2000, 0) + 29) / 30 }
 
