@@ -170,6 +170,10 @@ test "the factory gains don't overshoot after a takeover either" {
   expect bench.sensor.last == 200
 }
 
+test "taking over above the target doesn't keep heating" {
+  expect peak(bench_after(["POWER 100", "STEP 30", "TARGET 50", "AUTO", "STEP 3600"])) <= 104
+}
+
 test "with no ki, the loop keeps the manual power that would reach the target" {
   var bench = bench_after(["GAINS 1 0 0", "TARGET 200", "POWER 45", "AUTO", "STEP 3600"])
   expect (bench.sensor.last - 200).abs() <= 0.1

@@ -177,6 +177,17 @@ test "RUN takes over from a warm-up by hand without a jump or an overshoot" {
   expect bench.recent_samples(900).all(sample => sample.block <= 151)
 }
 
+test "nor does it keep the manual power if the block is already at or past the first segment" {
+  var bench = bench_after(["POWER 100", "STEP 30", "PROGRAM 5 50/1/60"])
+  expect send(edit bench, "RUN").contains(" reading=62.18 power=100.00 ")
+  expect send(edit bench, "STEP 1").contains(" power=99.50 ")
+  bench.run(3599)
+  expect progress(edit bench).starts_with("OK program=done ")
+  expect peak(bench) <= 104
+
+  expect peak(bench_after(["POWER 100", "PROGRAM 5 20/1/0 50/1/60", "RUN", "STEP 3600"])) <= 51
+}
+
 // README.md has these figures.
 test "sluggish gains make a program wait, and with no ki it may never finish" {
   (gains, expected): (List<Text>, Str) = each(
