@@ -104,6 +104,13 @@ pub type Controller {
     }
   }
 
+  // Nor does any way from manual to automatic store more than holds the reading, unless ki is 0.
+  claim every pub method {
+    if old @mode is :manual and @mode is :automatic(started) and @gains.ki > 0 {
+      @reading is some(seen) and holds_at_most(started.resting_power(), seen)
+    }
+  }
+
   // **Going back.** Unless it faults, a run ends in the mode that it saved, with the saved power or
   // the one that holds the target, whichever is lower. In automatic, that's cut to the limit.
   claim every pub method {
