@@ -88,10 +88,11 @@ the lower of two powers. One is what it had before: the manual power, or what th
 The other holds the target, and is (target − 20) / 4, rounded down to a hundredth and at least 0.
 Automatic eases in from there, whatever the gains, or from the limit if that's lower.
 
-**Taking over.** If the manual power is driving the block toward the target, `AUTO` starts the loop as
-if it had been holding the present reading, so the extra push doesn't come out later as overshoot.
-That goes for cooling down too. With a `ki` of 0 it keeps the whole manual power, since nothing could
-build it up again.
+**Taking over.** `AUTO` never starts the loop with more accumulated power than holds the present reading,
+so a warm-up's extra push doesn't come out later as overshoot. Above the target it starts with just that
+power. At or below, it starts with that or the manual power, whichever is lower. The heater's own power
+still eases from where it was. With a `ki` of 0 the loop keeps the whole manual power, since nothing
+could build it up again.
 
 **A takeover is too late** once the manual power would reach the target within the block's delay plus
 about 20 seconds. Power that's on its way still arrives, and easing in takes 20 seconds to get from
@@ -192,11 +193,10 @@ the loop would ask for if there were no error.
 - A switch leaves the power as it was, by `RUN` too. Manual then holds it until `POWER`, `TUNE` or a fault.
 - Automatic then moves it by at most half a point in the first second, one point in the next, and so on.
   A fault turns it off at once, and after the first second it may be cut straight to the limit.
-- Unless `ki` is 0, a takeover from below the target starts with no more accumulated power than holds the
-  reading, and one from above with no less, as far as the heater's range allows. At the target, or if
-  the manual power just holds the reading, it starts with the manual power. For `RUN`, read the segment's
-  temperature as the target. **This doesn't rule out overshoot:** from at or above the target, the loop
-  keeps even a manual power of 100%.
+- Unless `ki` is 0, a takeover never starts with more accumulated power than holds the reading. Above the
+  target it starts with just that, as far as the heater's range allows. At or below, it starts with that
+  or the manual power, whichever is lower. For `RUN`, read the segment's temperature as the target.
+  **This doesn't rule out overshoot,** since the power still has to ease down.
 
 **The limit**
 - Only `LIMIT` changes the limit, and it works at any time but during a tuning run.

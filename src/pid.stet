@@ -40,25 +40,24 @@ pub fn Loop.new(power: Power) -> Loop {
   Loop { accumulated: power.units * term_per_unit }
 }
 
-// Starts from a manual power. If that's driving the block toward the target, only the part that
-// holds the reading counts as accumulated. The error asks for the rest, and lets go of it in time.
+// Starts from a manual power. No more than holds the reading counts as accumulated, whichever way
+// the block is to go. The error asks for the rest, and lets go of it in time.
 pub fn Loop.taking_over(gains: Gains, target: Target, reading: Reading, power: Power) -> Loop {
   claim result.max_change == 0.5 and result.has_just_taken_over
 
-  // **No overshoot.** The loop has no more stored up toward the target than holds the block still.
-  spec resting = result.resting_power()
-  spec level = 2000 + 4 * resting.units  // what that power would hold, in hundredths of a degree
-  claim if gains.ki > 0 and reading < target { level <= max(reading.units, 2000) }
-  claim if gains.ki > 0 and reading > target { level > min(reading.units, 42_000) - 4 }
-
-  // A block that's at its target, or that manual is holding still, keeps its power.
-  claim if reading == target or reading.units == 2000 + 4 * power.units { resting == power }
+  // **No overshoot.** Above the target it starts with just the power that holds the reading.
+  // Otherwise it starts with that or the manual power, whichever is lower.
+  spec resting = result.resting_power().units
+  spec holds_reading = (reading.units.clamp(2000, 42_000) - 2000) / 4
+  claim if gains.ki > 0 and reading > target { resting == holds_reading }
+  claim if gains.ki > 0 and reading <= target { resting == min(holds_reading, power.units) }
+  claim if gains.ki == 0 { resting == power.units }
 
   // With no ki, nothing would build the accumulated power up again as the block got there.
   var kept = power
-  if gains.ki > 0 and reading != target {
+  if gains.ki > 0 {
     holding = block.heater_power_for(reading)
-    kept = if reading < target { min(power, holding) } else { max(power, holding) }
+    kept = if reading > target { holding } else { min(power, holding) }
   }
 
   Loop { ..Loop(kept), has_just_taken_over: true }
