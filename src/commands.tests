@@ -249,6 +249,26 @@ test "on any block, a takeover that's in time goes at most 5 degrees past the ta
   for sample in bench.recent_samples(1800) { expect (sample.block - target) * direction <= 5 }
 }
 
+// ## Lowering the target
+
+test "a warm-up after the heat was turned off doesn't overshoot" {
+  var bench = bench_after(tune_at_200 + ["AUTO", "STEP 3600", "TARGET 0"])
+  expect send(edit bench, "STEP 3600").contains(" reading=20.00 power=0.00 ")
+  lines: List<Text> =
+    each(["TARGET 50"], ["PROGRAM 5 50/20/60", "RUN"], ["PROGRAM 400 50/600/0", "RUN"])
+  send_all(edit bench, lines)
+  expect send(edit bench, "STEP 3600").contains(" reading=50.00 ")
+  expect peak(bench) <= 55
+}
+
+test "nor does one that begins partway through cooling" {
+  var bench = Bench(Block(60, 20))
+  send_all(edit bench, tune_at_200 + ["TARGET 380", "AUTO", "STEP 3600", "TARGET 0", "STEP 100"])
+  send_all(edit bench, ["TARGET 150"])
+  expect send(edit bench, "STEP 3600").contains(" reading=150.00 ")
+  expect peak(bench) <= 155
+}
+
 // ## Faults
 
 test "a broken wire turns the heater off until it's mended and the fault is reset" {
