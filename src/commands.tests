@@ -269,6 +269,53 @@ test "nor does one that begins partway through cooling" {
   expect peak(bench) <= 155
 }
 
+fn settled_at(lag: Lag, delay: Delay, target: Target) -> Bench {
+  var bench = Bench(Block(lag, delay))
+  send_all(edit bench, tune_at_200 + ["TARGET {target}", "AUTO", "STEP 3600"])
+  bench
+}
+
+// Raises the target to this far above the reading, or above the target if that's higher.
+fn expect_gentle_raise(take bench: Bench, margin: Degrees) {
+  raised = min(max(bench.sensor.last, bench.controller.target) + margin, 400)
+  send_all(edit bench, ["TARGET {raised}", "STEP 900"])
+  for sample in bench.recent_samples(900) { expect sample.block <= raised + 5 }
+}
+
+type Margin = Degrees where 0 <= it <= 100
+
+// The target is raised after each pause, each time on a copy, while the original goes on cooling.
+test "any tuned block keeps within 5 degrees of a lowered target, and of one that's raised later" (
+  lag: Lag,
+  delay: Delay,
+  first: Target,
+  second: Target,
+  pause: Seconds,
+  margin: Margin,
+) {
+  var bench = settled_at(lag, delay, max(first, second))
+  lowered = min(first, second)
+  send_all(edit bench, ["TARGET {lowered}"])
+  for seconds in [pause, 3 * pause, 1800] {
+    bench.run(seconds)
+    for sample in bench.recent_samples(seconds) { expect sample.block >= lowered - 5 }
+
+    expect_gentle_raise(bench, margin)
+  }
+
+  expect (bench.block.temperature() - max(lowered, 20)).abs() <= 1
+}
+
+// The block goes on falling for its whole delay after the raise, and the loop then has to catch it.
+test "so does a fast block whose target is raised to the reading as it falls" {
+  var bench = settled_at(60, each(5, 20), 400)
+  send_all(edit bench, ["TARGET {each(0, 200, 300)}"])
+  for _ in 0..20 {
+    bench.run(4)
+    expect_gentle_raise(bench, 0)
+  }
+}
+
 // ## Faults
 
 test "a broken wire turns the heater off until it's mended and the fault is reset" {
