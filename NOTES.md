@@ -49,6 +49,9 @@
   apart from rule 1's second.
 - A lower limit also cuts the loop's accumulated power to it, in the next second. With a `ki` of 0 that
   power is kept, since nothing could build it up again once the limit was raised.
+- While the block cools, the loop keeps no more accumulated power than holds the reading, unless `ki` is 0.
+  Cooling begins whenever the target is lowered, by a program too, or the loop takes over above it. It ends
+  with the 40th second since then that has a reading at or below the target, even if that has been raised.
 - On the default block, tuned at 200, `AUTO` at any reading up to 150 on the way from cold peaks at
   205 or below. `AUTO` goes by the target and the gains that are set when it's sent.
 - A late takeover eases in like any other, so on a fast block `AUTO` from full power can overshoot.

@@ -106,6 +106,11 @@ one that's tuned at 200 takes over from full power, on the way from cold:
 | 180 | 10 | 200 | 200 | 201 | 215 |
 | 300 | 20 | 200 | 200 | 201 | 212 |
 
+**Lowering the target.** As the block cools, the loop lets go of the power that it had accumulated, unless
+`ki` is 0. Take any block that's tuned at 200 and has settled in automatic. If you lower the target and leave
+it, the block goes at most 5 degrees below it. If you raise it again at any time, to the reading or above,
+the block goes at most 5 degrees past it.
+
 **Faults.** `sensor_open` means that there's no reading. `no_rise` means that the heater was given
 well over the power that holds the reading, and it didn't rise: that takes 32 seconds at full power
 from cold, and longer at less. `no_fall` is the reverse. A sensor that sticks while the power suits
@@ -213,6 +218,8 @@ the loop would ask for if there were no error.
 - A run that ends without a fault goes back to the mode that it began in, with its earlier manual or
   accumulated power, or the power that holds the target if that's lower. Automatic eases in from that, or
   from the limit if that's lower still.
+- Unless `ki` is 0, from when the target is lowered until the reading has come down to it, the loop keeps no
+  more accumulated power than holds the reading. The 5 degrees either way are only tested.
 - The smoothed rate that `kd` acts on gets at least a quarter nearer to the reading's real rate each
   second, so it dies away while the reading is still. Working out the power from it is only tested.
 
@@ -264,8 +271,9 @@ the loop would ask for if there were no error.
 - Some rules are proved of the controller alone, and it's only tested that commands and the clock add
   nothing to them: what a takeover starts with, going back after a tuning run, how a program moves the
   target, and that every good second of a soak counts.
-- Two are proved of the PID loop alone: that accumulated power stays within the limit, and how the rate
-  for `kd` is smoothed. That the controller gives the loop the right gains and readings is only tested.
+- Three are proved of the PID loop alone: that accumulated power stays within the limit, that it's let go
+  after a lowered target, and how the rate for `kd` is smoothed. That the controller gives the loop the
+  right gains, targets and readings is only tested.
 
 src/health.stet, src/runaway.stet and src/deadline.stet have the arguments about a healthy block, a broken
 sensor and how soon a loose one is noticed.
@@ -279,7 +287,7 @@ sensor and how soon a loose one is noticed.
 - That `no_rise` and `no_fall` never blame power that moved the reading 10 degrees the right way, even
   when a part has just been mended.
 - That the PID loop reaches its target, and that tuned gains overshoot by at most 5 degrees from cold
-  and 0% power, or after a takeover that's in time.
+  and 0% power, after a takeover that's in time, or either way after a lowered target.
 - That a limited loop uses all the power that it's allowed, that error doesn't pile up meanwhile, and
   that a tuned one overshoots by at most 5 degrees once the limit is lifted.
 - That programs agree with a plain model of their rules, second by second. That covers a ramp's exact

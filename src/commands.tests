@@ -269,6 +269,12 @@ test "nor does one that begins partway through cooling" {
   expect peak(bench) <= 155
 }
 
+test "nor does one that follows a takeover above the target" {
+  var bench = bench_after(tune_at_200 + ["POWER 45", "STEP 3600", "TARGET 0", "AUTO", "STEP 3600"])
+  send_all(edit bench, ["TARGET 50", "STEP 3600"])
+  expect peak(bench) <= 55
+}
+
 fn settled_at(lag: Lag, delay: Delay, target: Target) -> Bench {
   var bench = Bench(Block(lag, delay))
   send_all(edit bench, tune_at_200 + ["TARGET {target}", "AUTO", "STEP 3600"])

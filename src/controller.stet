@@ -121,7 +121,7 @@ pub type Controller {
         :manual => not resume.is_automatic and @power.units == lower
         :automatic(started) => resume.is_automatic
           and @power.units == min(lower, @limit.units)
-          and started == Loop(Percent.units(lower))
+          and started == Loop(Percent.units(lower), @target)
         :faulted(_) => @outcome is :faulted
       }
     }
@@ -243,7 +243,7 @@ fn Controller.end_tuning(edit self, outcome: Outcome, resume: Resume) {
   power = min(resume.power, block.heater_power_for(@target))
   @outcome = outcome
   @power = if resume.is_automatic { min(power, @limit) } else { power }
-  @mode = if resume.is_automatic { :automatic(Loop(power)) } else { :manual }
+  @mode = if resume.is_automatic { :automatic(Loop(power, @target)) } else { :manual }
 }
 
 pub fn Controller.accept_proposal(edit self) {

@@ -1,5 +1,5 @@
 // The PID loop, which sets power from the present, accumulated and changing error.
-import ./block
+import ./block { holds_at_most }
 import ./units { Percent, Power, Reading, Target }
 
 pub type GainValue = Decimal(4)
@@ -26,18 +26,25 @@ type Slope = Int where -5_000_000 <= it <= 5_000_000
 const slope_per_unit = 100
 const slope_smoothing = 4  // seconds, so that noise doesn't thrash the heater
 
+// A block goes on falling for its delay after the loop has begun to catch it, and takes as long
+// again to answer the catch. So cooling lasts for twice the longest delay at or below the target.
+const cooling_seconds = 40
+type CoolingLeft = Int where 0 <= it <= cooling_seconds
+
 pub type Loop {
-  accumulated: Int,  // the integral term
+  accumulated: Int,               // the integral term
+  last_target: Reading,           // or the reading that it took over at
+  cooling_left: CoolingLeft = 0,  // A lowered target starts this count.
   slope: Slope = 0,
   pub readonly max_change: Power = easing,         // how far the power may move in the next second
   pub readonly has_just_taken_over: Bool = false,  // from manual, with no second since
 } where 0 <= accumulated <= full_power_term
 
-// Starts as if the loop itself had arrived at this power, so it carries on from there.
-pub fn Loop.new(power: Power) -> Loop {
+// Starts as if the loop itself had arrived at this power and target, so it carries on from there.
+pub fn Loop.new(power: Power, target: Reading) -> Loop {
   claim result.resting_power() == power and result.max_change == 0.5
 
-  Loop { accumulated: power.units * term_per_unit }
+  Loop { accumulated: power.units * term_per_unit, last_target: target }
 }
 
 // Starts from a manual power. No more than holds the reading counts as accumulated, whichever way
@@ -60,7 +67,7 @@ pub fn Loop.taking_over(gains: Gains, target: Target, reading: Reading, power: P
     kept = if reading > target { holding } else { min(power, holding) }
   }
 
-  Loop { ..Loop(kept), has_just_taken_over: true }
+  Loop { ..Loop(kept, reading), has_just_taken_over: true }
 }
 
 // The power that the loop would ask for if there were no error.
@@ -79,6 +86,24 @@ pub data Input {
   limit: Power,
 }
 
+fn Loop.follow_target(edit self, input: Input) {
+  if input.target < @last_target {
+    @cooling_left = cooling_seconds
+  } else if @cooling_left > 0 and input.reading <= input.target {
+    @cooling_left -= 1
+  }
+
+  @last_target = input.target
+}
+
+// No more is stored than the limit lets out. While the block cools, no more is stored than holds
+// it, or what was right for a hotter block would come out as overshoot in the next warm-up.
+fn Loop.max_resting_power(self, gains: Gains, input: Input) -> Power {
+  if gains.ki == 0 { return 100 }  // Nothing would build it up again.
+  if @cooling_left == 0 { return input.limit }
+  min(input.limit, block.heater_power_for(input.reading))
+}
+
 pub fn Loop.next_power(edit self, gains: Gains, input: Input) -> Power {
   // **No jump.** Only a cut to the limit isn't eased, and it can't come straight after a switch.
   claim (result - input.power).abs() <= old @max_change
@@ -89,6 +114,14 @@ pub fn Loop.next_power(edit self, gains: Gains, input: Input) -> Power {
   claim result <= input.limit
     or (old @has_just_taken_over and result == input.power - old @max_change)
   claim if gains.ki > 0 { @resting_power() <= input.limit }
+
+  // **No old power.** From when the target is lowered until the reading has come down to it, the
+  // loop stores no more than holds the reading.
+  claim @last_target == input.target
+  claim if input.target < old @last_target
+      or (old @cooling_left > 0 and input.reading > input.target) {
+    @cooling_left > 0 and (gains.ki == 0 or holds_at_most(@resting_power(), input.reading))
+  }
 
   // The slope gets at least a quarter nearer to the reading's rate, so a still reading has none in
   // the end.
@@ -101,8 +134,8 @@ pub fn Loop.next_power(edit self, gains: Gains, input: Input) -> Power {
   // It's what is left of the gap that's rounded down, so the gap closes altogether.
   @slope = rise + (@slope - rise) * (slope_smoothing - 1) / slope_smoothing
 
-  // No more is stored than the limit lets out. With no ki, nothing would build it up again.
-  max_accumulated = if gains.ki > 0 { input.limit.units * term_per_unit } else { full_power_term }
+  @follow_target(input)
+  max_accumulated = @max_resting_power(gains, input).units * term_per_unit
   @accumulated = min(@accumulated, max_accumulated)
 
   error = (input.target - input.reading).units

@@ -1,5 +1,5 @@
 // Returns a loop at 50% that has finished easing in.
-fn steady_loop() -> Loop { Loop { ..Loop(50), max_change: 100 } }
+fn steady_loop() -> Loop { Loop { ..Loop(50, 200), max_change: 100 } }
 
 fn at(reading: Reading, last_reading: Reading) -> Input {
   Input { target: 200, reading, last_reading, power: 50, limit: 100 }
@@ -63,4 +63,22 @@ test "the accumulated power can go all the way to either end" {
   }
 
   expect pid.resting_power() == end
+}
+
+test "after a lowered target, no more is stored than holds the reading, until 40 seconds at it" {
+  var pid = steady_loop()
+  gains = Gains { kp: 0, ki: 0.1, kd: 0 }
+  _ = pid.next_power(Gains { ..gains, kp: 9 }, Input { ..at(100, 100), target: 0 })
+  for _ in 0..40 {
+    expect pid.resting_power() == 20
+    _ = pid.next_power(gains, Input { ..at(100, 100), target: 110 })
+  }
+
+  expect pid.resting_power() == 21
+}
+
+test "with no ki, a lowered target leaves the accumulated power alone" {
+  var pid = steady_loop()
+  _ = pid.next_power(Gains { kp: 1, ki: 0, kd: 0 }, Input { ..at(100, 100), target: 0 })
+  expect pid.resting_power() == 50
 }
