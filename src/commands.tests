@@ -1,3 +1,4 @@
+import ./bench { TrendSize }
 import ./block { Block, Delay, Lag }
 import ./helpers { Script, Seconds, bench_after, peak, send, send_all, tune_at_200 }
 import ./sensor { Condition }
@@ -809,6 +810,27 @@ test "a takeover from above the limit doesn't jump, and is at the limit a second
   expect bench.controller.power == manual
   bench.run(3)
   expect bench.recent_samples(3).map(sample => sample.power) == [first, 30, 30]
+}
+
+fn recent_powers(bench: Bench, seconds: TrendSize) -> List<Power> {
+  bench.recent_samples(seconds).map(sample => sample.power)
+}
+
+test "a takeover from above the limit eases all the way down to it" {
+  var bench = bench_after(tune_at_200 + ["PROGRAM 400 200/600/0", "LIMIT 30", "POWER 80"])
+  expect send(edit bench, each("AUTO", "RUN")).contains(" power=80.00 ")
+  bench.run(15)
+  expect recent_powers(bench, 15)
+    == [79.5, 78.5, 77, 75, 72.5, 69.5, 66, 62, 57.5, 52.5, 47, 41, 34.5, 30, 30]
+}
+
+test "so does a loop whose limit is lowered as it eases in, but one that has eased in is cut at once" {
+  var bench = bench_after(tune_at_200 + ["POWER 80", "AUTO"])
+  expect send(edit bench, "STEP 2").contains(" power=81.50 ")
+  send_all(edit bench, ["LIMIT 30", "STEP 3"])
+  expect recent_powers(bench, 3) == [80, 78, 75.5]
+  send_all(edit bench, ["LIMIT 100", "STEP 3600", "LIMIT 0"])
+  expect send(edit bench, "STEP 1").contains(" power=0.00 ")
 }
 
 // The loop has no second between LIMIT and TUNE, so it still has its 45% when the run begins.
