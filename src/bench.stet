@@ -46,8 +46,7 @@ pub fn Bench.new(take block: Block = Block()) -> Bench {
 }
 
 // Unless there's a fault, manual holds the power. A loop's step grows by half a point each second,
-// and the power moves by no more than those steps add up to. It may also be cut to the limit, but
-// not in the second after a switch.
+// and the power moves by no more than those steps add up to.
 pub spec fn has_not_jumped(before: Controller, after: Controller, seconds: Int) -> Bool {
   if before.mode is :manual and after.mode is not :faulted(_) {
     return after.mode is :manual and after.power == before.power
@@ -56,9 +55,7 @@ pub spec fn has_not_jumped(before: Controller, after: Controller, seconds: Int) 
   if before.mode is :automatic(first) and after.mode is not :faulted(_) {
     step = first.max_change.units
     reach = step * seconds + 25 * seconds * (seconds - 1)
-    may_cut = seconds > if first.has_just_taken_over { 1 } else { 0 }
-    cut_power = if may_cut { min(before.power, before.limit) } else { before.power }
-    cut_power.units - reach <= after.power.units <= before.power.units + reach
+    (after.power - before.power).units.abs() <= reach
       and after.mode is :automatic(last)
       and last.max_change.units == min(step + 50 * seconds, 10_000)
       and last.has_just_taken_over == (first.has_just_taken_over and seconds == 0)

@@ -980,6 +980,29 @@ test "after any commands, a switch of mode doesn't make the power jump" (script:
   }
 }
 
+test "whatever is sent, automatic keeps to its easing step in every second after a switch" (
+  limit: Power,
+  power: Power,
+  script: Script,
+) {
+  var bench = bench_after(["LIMIT {limit}", "POWER {power}", "TARGET 300"]), step: Percent = 0
+  for (command, pause) in [(:automatic, 3)] + script {
+    // A STEP would pass seconds that this doesn't see.
+    if command is not :step(_) {
+      _ = run(edit bench, command) catch _ {}
+    }
+
+    for _ in 0..pause {
+      before = bench.controller.power
+      step = if bench.controller.mode is :automatic(_) { step + 0.5 } else { 0 }
+      bench.run(1)
+      if step > 0 and bench.controller.mode is not :faulted(_) {
+        expect (bench.controller.power - before).abs() <= step
+      }
+    }
+  }
+}
+
 test "after any commands, automatic is above the last limit given only as it takes over" (
   first_limit: Power,
   script: Script,

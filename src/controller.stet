@@ -344,15 +344,13 @@ pub spec fn Controller.has_watched(self, before: Controller, measured: Reading?)
 pub fn Controller.sample(edit self, measured: Reading?) {
   claim @reading == measured
 
-  // **No jump.** Manual holds the power. A loop keeps within a step that grows by half a point,
-  // apart from a cut to the limit, which never comes in the second after a switch.
+  // **No jump.** Manual holds the power. A loop keeps within a step that grows by half a point.
   claim if old @mode is :manual and @mode is not :faulted(_) {
     @mode is :manual and @power == old @power
   }
 
   claim if old @mode is :automatic(before) and @mode is not :faulted(_) {
-    is_cut = @power == @limit and @limit < old @power and not before.has_just_taken_over
-    ((@power - old @power).abs() <= before.max_change or is_cut)
+    (@power - old @power).abs() <= before.max_change
       and @mode is :automatic(after)
       and not after.has_just_taken_over
       and after.max_change == min(before.max_change + 0.5, 100)

@@ -105,9 +105,8 @@ fn Loop.max_resting_power(self, gains: Gains, input: Input) -> Power {
 }
 
 pub fn Loop.next_power(edit self, gains: Gains, input: Input) -> Power {
-  // **No jump.** Only a cut to the limit isn't eased, and it can't come straight after a switch.
+  // **No jump.** Every move is eased, even one down to the limit.
   claim (result - input.power).abs() <= old @max_change
-    or (result == input.limit and input.limit < input.power and not old @has_just_taken_over)
   claim @max_change == min(old @max_change + 0.5, 100) and not @has_just_taken_over
 
   // **The limit.** The power is above it only as it eases down, in the second after a switch.
