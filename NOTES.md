@@ -1,15 +1,12 @@
 # Notes
 
 ## Open questions about the spec
-- **What should a takeover from above the limit do?** The ticket allows no more power than the limit in
-  automatic, and rule 1 allows no jump. Rule 1 wins, for just the one second that it covers. So
-  `LIMIT 30`, `POWER 80`, `AUTO` (or `RUN`) gives 80.00, then 79.50, and then 30.00. A limit that's set
-  between the switch and its first second waits likewise. Easing all the way down would be smoother, but
-  would stay above the limit for up to 20 seconds.
+None.
 
 ## Rules that must always hold
-1. Switching between manual and automatic never makes the power jump, by `RUN` either. A jump is any
-   change at the moment of the switch, or more than half a point in the second after it.
+1. Switching between manual and automatic never makes the power jump, by `RUN` either. The power doesn't
+   change at the moment of the switch. After a switch to automatic, it never moves by more than that
+   second's easing step, unless a fault turns it off. The steps are 0.5 points, 1, 1.5 and so on.
 2. A tuning run that doesn't settle into regular swings leaves all my stored gains exactly as they
    were, and that includes an earlier run's proposal.
 3. A broken sensor turns the heater off, and it stays off until I reset the fault.
@@ -43,10 +40,8 @@
   than 5 points from what holds its reading. So a loose one can be left at 5%, and one that sticks at
   400 can be left at full power, with the block at 420.
 - The controller starts in manual at 0%, with a target of 20 and gains of 0.5, 0.003 and 0.
-- After a switch to automatic, the power may move 0.5 points in the first second, 1 in the next, 1.5
-  in the third, and so on. Repeating `AUTO` or `MANUAL` does nothing. Once the loop has eased in, a
-  new target, new gains or a higher limit may move the power at once. A cut to the limit isn't eased,
-  apart from rule 1's second.
+- Repeating `AUTO` or `MANUAL` does nothing. The easing step reaches 100 in the 200th second, and from then
+  on a new target, new gains or a new limit may move the power any distance at once.
 - A lower limit also cuts the loop's accumulated power to it, in the next second. With a `ki` of 0 that
   power is kept, since nothing could build it up again once the limit was raised.
 - While the block cools, the loop keeps no more accumulated power than holds the reading, unless `ki` is 0.

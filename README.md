@@ -144,7 +144,7 @@ and `RUN` get `ERR stale_reading`, unless they have another refusal. **Starting 
 broken goes by its reading,** however wrong that is: if it's stuck at 300, a program starts from 300.
 
 ## The power limit
-`LIMIT 60` keeps the loop to 60% from the next second, with or without a program. Error doesn't pile up
+`LIMIT 60` keeps the loop to 60%, with or without a program. Error doesn't pile up
 while the limit holds the loop back, just as at 100%. **Manual power and tuning runs aren't limited,**
 and setting the limit during a run gets `ERR tuning`.
 
@@ -154,8 +154,10 @@ that needs more waits, with no time limit, once the reading is more than the ban
 when the limit is raised. A sensor that sticks while the limit holds the block steady isn't noticed,
 since the power doesn't move.
 
-**A switch from manual still doesn't jump,** even from above the limit. `LIMIT 30`, `POWER 80`, `AUTO`
-leaves the power at 80. It's 79.50 after one second, and 30 after two. `RUN` does the same.
+**The power eases down to the limit.** While it's above, each second lowers it by the whole easing step,
+which is half a point for each second that the loop has run. `LIMIT 30`, `POWER 80`, `AUTO` gives 80, 79.50,
+78.50, 77 and so on, and 30 after 14 seconds. `RUN` does the same, and so does a limit that's lowered while
+the loop is easing in. A loop whose step is large enough is cut in the next second.
 
 ## Programs
 `PROGRAM 5 120/20/300 200/10.5/0` stores a band of 5 degrees and two segments, in place of any earlier
@@ -197,7 +199,7 @@ the loop would ask for if there were no error.
 **Switching between manual and automatic**
 - A switch leaves the power as it was, by `RUN` too. Manual then holds it until `POWER`, `TUNE` or a fault.
 - Automatic then moves it by at most half a point in the first second, one point in the next, and so on.
-  A fault turns it off at once, and after the first second it may be cut straight to the limit.
+  The only exception is a fault, which turns it off at once.
 - Unless `ki` is 0, a takeover never starts with more accumulated power than holds the reading. Above the
   target it starts with just that, as far as the heater's range allows. At or below, it starts with that
   or the manual power, whichever is lower. For `RUN`, read the segment's temperature as the target.
@@ -206,8 +208,7 @@ the loop would ask for if there were no error.
 **The limit**
 - Only `LIMIT` changes the limit, and it works at any time but during a tuning run.
 - The loop never raises the power above the limit, and nor does going back to automatic after a tuning run.
-- Every second in automatic ends within the limit, apart from the first after a switch from manual. If
-  that one ends above the limit, it has brought the power down by half a point.
+- Every second in automatic ends within the limit, or else has lowered the power by its whole easing step.
 - Unless `ki` is 0, every second in automatic leaves no more accumulated power than the limit.
 
 **Gains and tuning**

@@ -4,6 +4,7 @@ import ./block { Block }
 import ./controller { Controller }
 import ./deadline { is_due }
 import ./health { is_healthy }
+import ./pid { Loop }
 import ./program { has_soaked_fairly, is_running, total_soaked }
 import ./runaway { has_seen_last_reading, is_contained }
 import ./sensor { Sensor }
@@ -45,31 +46,28 @@ pub fn Bench.new(take block: Block = Block()) -> Bench {
   Bench { controller: Controller(block.temperature()), block }
 }
 
-// Unless there's a fault, manual holds the power. A loop's step grows by half a point each second,
-// and the power moves by no more than those steps add up to.
+// What a loop's next steps add up to, in hundredths. Each is half a point more than the last.
+spec fn reach(regulator: Loop, seconds: Int) -> Int {
+  regulator.max_change.units * seconds + 25 * seconds * (seconds - 1)
+}
+
+// Unless there's a fault, manual holds the power, and a loop moves it by no more than its steps.
 pub spec fn has_not_jumped(before: Controller, after: Controller, seconds: Int) -> Bool {
   if before.mode is :manual and after.mode is not :faulted(_) {
     return after.mode is :manual and after.power == before.power
   }
 
   if before.mode is :automatic(first) and after.mode is not :faulted(_) {
-    step = first.max_change.units
-    reach = step * seconds + 25 * seconds * (seconds - 1)
-    (after.power - before.power).units.abs() <= reach
+    (after.power - before.power).units.abs() <= reach(first, seconds)
       and after.mode is :automatic(last)
-      and last.max_change.units == min(step + 50 * seconds, 10_000)
-      and last.has_just_taken_over == (first.has_just_taken_over and seconds == 0)
+      and last.max_change.units == min(first.max_change.units + 50 * seconds, 10_000)
   }
 }
 
-// In automatic the power is within the limit, unless the only second that has passed was the first
-// after a switch. Then it has come down by a whole step.
+// In automatic the power is within the limit, or else each second has lowered it by a whole step.
 pub spec fn has_kept_to_limit(before: Controller, after: Controller, seconds: Int) -> Bool {
   if after.mode is :automatic(_) and after.power > after.limit {
-    seconds == 1
-      and before.mode is :automatic(first)
-      and first.has_just_taken_over
-      and after.power == before.power - first.max_change
+    before.mode is :automatic(first) and (before.power - after.power).units == reach(first, seconds)
   }
 }
 
@@ -81,7 +79,7 @@ pub fn Bench.run(edit self, seconds: Step) {
   // **No jump.** Time moves the power no faster than the mode allows.
   claim has_not_jumped(old @controller, @controller, seconds)
 
-  // **The limit.** Time brings the loop's power within it, and keeps it there.
+  // **The limit.** Time eases the loop's power down to it, and keeps it within.
   claim has_kept_to_limit(old @controller, @controller, seconds)
 
   // **Stored gains.** Time changes no setting, and changes the proposal only as a run settles.
@@ -118,12 +116,8 @@ pub fn Bench.run(edit self, seconds: Step) {
 
   for done in 0..seconds {
     invariant has_not_jumped(old @controller, @controller, done)
-    invariant if done == 0 { identical(@controller, old @controller) }
+    invariant has_kept_to_limit(old @controller, @controller, done)
     invariant if done > 0 { @sensor.last_condition == @sensor.condition }
-    invariant if done > 0 and @controller.mode is :automatic(regulator) {
-      has_kept_to_limit(old @controller, @controller, done) and not regulator.has_just_taken_over
-    }
-
     invariant if not is_running(old @controller.program) {
       @controller.program == old @controller.program
         and @controller.target == old @controller.target
@@ -166,9 +160,8 @@ fn Bench.tick(edit self) {
 
   claim @follows(old self)
 
-  // **The limit.** Only the first second after a switch can end above it.
+  // **The limit.** A second ends above it only as the power eases down.
   claim has_kept_to_limit(old @controller, @controller, 1)
-  claim if @controller.mode is :automatic(regulator) { not regulator.has_just_taken_over }
 
   // **A full soak.** A second is judged by what the sensor gave in that second.
   claim has_soaked_fairly(

@@ -34,7 +34,6 @@ pub fn run(edit bench: Bench, command: Command) -> Text {
       after == before and bench.controller.power == old bench.controller.power
     } else {
       after.max_change == 0.5
-        and after.has_just_taken_over == (old bench.controller.mode is :manual)
     }
   }
 
@@ -131,7 +130,7 @@ pub fn run(edit bench: Bench, command: Command) -> Text {
     == if command is :set_limit(new) and succeeds { new } else { old bench.controller.limit }
   claim if command is :set_limit(_) { fails == (old bench.controller.mode is :tuning(_, _)) }
 
-  // No command leaves automatic with the power raised above the limit, and time brings it within.
+  // No command leaves automatic with the power raised above the limit, and time eases it down.
   claim if bench.controller.mode is :automatic(_)
       and bench.controller.power > bench.controller.limit {
     bench.controller.power <= old bench.controller.power

@@ -793,27 +793,39 @@ test "too low a limit leaves the block short with no fault, and raising it doesn
   expect bench.recent_samples(3600).all(sample => sample.block <= 205)
 }
 
-test "a new limit takes effect in the next second, even while the loop is easing in" {
-  lines: List<Text> = each(["STEP 1"], ["STEP 30"], ["TUNE", "ABORT"])
+fn recent_powers(bench: Bench, seconds: TrendSize) -> List<Power> {
+  bench.recent_samples(seconds).map(sample => sample.power)
+}
+
+test "a new limit takes effect in the next second, as far as the easing step allows" {
+  (lines, lowest): (List<Text>, Power) = each(
+    (["STEP 1"], 79.5),
+    (["STEP 30"], 84.5),
+    (["STEP 138"], 30.5),
+    (["STEP 139"], 30),
+    (["STEP 199"], 0),
+    (["TUNE", "ABORT"], 79.5),
+  )
   limit: Power = each(0, 30)
   var bench = bench_after(["GAINS 1 0 0", "TARGET 400", "POWER 80", "AUTO"] + lines)
   send_all(edit bench, ["LIMIT {limit}", "STEP 1"])
-  expect bench.controller.power == limit
+  expect bench.controller.power == max(limit, lowest)
 }
 
-test "a takeover from above the limit doesn't jump, and is at the limit a second later" {
+test "a takeover from above the limit doesn't jump, and stops at the limit" {
   switch: Text = each("AUTO", "RUN")
-  (manual, first): (Power, Power) = each((80, 79.5), (30.51, 30.01), (30.5, 30), (30.01, 30))
+  (manual, powers): (Power, List<Power>) = each(
+    (80, [79.5, 78.5, 77]),
+    (30.51, [30.01, 30, 30]),
+    (30.5, [30, 30, 30]),
+    (30.01, [30, 30, 30]),
+  )
   var bench =
     bench_after(["GAINS 100 0.01 0", "TARGET 400", "PROGRAM 400 400/600/0", "POWER {manual}"])
   send_all(edit bench, each(["LIMIT 30", switch], [switch, "LIMIT 30"]))
   expect bench.controller.power == manual
   bench.run(3)
-  expect bench.recent_samples(3).map(sample => sample.power) == [first, 30, 30]
-}
-
-fn recent_powers(bench: Bench, seconds: TrendSize) -> List<Power> {
-  bench.recent_samples(seconds).map(sample => sample.power)
+  expect recent_powers(bench, 3) == powers
 }
 
 test "a takeover from above the limit eases all the way down to it" {
@@ -1003,20 +1015,20 @@ test "whatever is sent, automatic keeps to its easing step in every second after
   }
 }
 
-test "after any commands, automatic is above the last limit given only as it takes over" (
+test "after any commands, automatic is above the last limit given only as it eases down" (
   first_limit: Power,
   script: Script,
 ) {
   var bench = bench_after(["LIMIT {first_limit}", "TARGET 300", "AUTO"]), limit = first_limit
   for (command, pause) in script {
-    was_manual = bench.controller.mode is :manual
     if command is :set_limit(given) and bench.controller.outcome is not :running { limit = given }
     _ = run(edit bench, command) catch _ {}
-    for second in 0..pause {
-      before = bench.controller.power
+    for _ in 0..pause {
+      before = copy bench.controller
       bench.run(1)
       if bench.controller.mode is :automatic(_) and bench.controller.power > limit {
-        expect was_manual and second == 0 and bench.controller.power == before - 0.5
+        expect before.mode is :automatic(regulator)
+          and bench.controller.power == before.power - regulator.max_change
       }
     }
 

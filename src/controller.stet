@@ -352,7 +352,6 @@ pub fn Controller.sample(edit self, measured: Reading?) {
   claim if old @mode is :automatic(before) and @mode is not :faulted(_) {
     (@power - old @power).abs() <= before.max_change
       and @mode is :automatic(after)
-      and not after.has_just_taken_over
       and after.max_change == min(before.max_change + 0.5, 100)
   }
 

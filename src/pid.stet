@@ -36,8 +36,7 @@ pub type Loop {
   last_target: Reading,           // or the reading that it took over at
   cooling_left: CoolingLeft = 0,  // A lowered target starts this count.
   slope: Slope = 0,
-  pub readonly max_change: Power = easing,         // how far the power may move in the next second
-  pub readonly has_just_taken_over: Bool = false,  // from manual, with no second since
+  pub readonly max_change: Power = easing,  // how far the power may move in the next second
 } where 0 <= accumulated <= full_power_term
 
 // Starts as if the loop itself had arrived at this power and target, so it carries on from there.
@@ -50,7 +49,7 @@ pub fn Loop.new(power: Power, target: Reading) -> Loop {
 // Starts from a manual power. No more than holds the reading counts as accumulated, whichever way
 // the block is to go. The error asks for the rest, and lets go of it in time.
 pub fn Loop.taking_over(gains: Gains, target: Target, reading: Reading, power: Power) -> Loop {
-  claim result.max_change == 0.5 and result.has_just_taken_over
+  claim result.max_change == 0.5
 
   // **No overshoot.** Above the target it starts with just the power that holds the reading.
   // Otherwise it starts with that or the manual power, whichever is lower.
@@ -67,7 +66,7 @@ pub fn Loop.taking_over(gains: Gains, target: Target, reading: Reading, power: P
     kept = if reading > target { holding } else { min(power, holding) }
   }
 
-  Loop { ..Loop(kept, reading), has_just_taken_over: true }
+  Loop(kept, reading)
 }
 
 // The power that the loop would ask for if there were no error.
@@ -107,11 +106,10 @@ fn Loop.max_resting_power(self, gains: Gains, input: Input) -> Power {
 pub fn Loop.next_power(edit self, gains: Gains, input: Input) -> Power {
   // **No jump.** Every move is eased, even one down to the limit.
   claim (result - input.power).abs() <= old @max_change
-  claim @max_change == min(old @max_change + 0.5, 100) and not @has_just_taken_over
+  claim @max_change == min(old @max_change + 0.5, 100)
 
-  // **The limit.** The power is above it only as it eases down, in the second after a switch.
-  claim result <= input.limit
-    or (old @has_just_taken_over and result == input.power - old @max_change)
+  // **The limit.** The power is above it only as it comes down by the whole step.
+  claim result <= input.limit or result == input.power - old @max_change
   claim if gains.ki > 0 { @resting_power() <= input.limit }
 
   // **No old power.** From when the target is lowered until the reading has come down to it, the
@@ -141,11 +139,10 @@ pub fn Loop.next_power(edit self, gains: Gains, input: Input) -> Power {
   present = gains.kp.units * error
   changing = -gains.kd.units * @slope / slope_per_unit
   demand = Percent.units((present + @accumulated + changing) / term_per_unit)
-  lowest = max(input.power - @max_change, 0)
-  eased = demand.clamp(lowest, min(input.power + @max_change, 100))
 
-  // A switch mustn't make the power jump, so for that one second the easing outranks the limit.
-  power = min(eased, if @has_just_taken_over { max(input.limit, lowest) } else { input.limit })
+  // The power mustn't jump, so the easing outranks the limit.
+  lowest = max(input.power - @max_change, 0)
+  power = min(demand, input.limit).clamp(lowest, min(input.power + @max_change, 100))
 
   // Error that the heater can't act on mustn't pile up, or it would come out later as overshoot.
   is_held_back = if error > 0 { power < demand } else { power > demand }
@@ -154,6 +151,5 @@ pub fn Loop.next_power(edit self, gains: Gains, input: Input) -> Power {
   }
 
   @max_change = min(@max_change + easing, 100)
-  @has_just_taken_over = false
   power
 }
