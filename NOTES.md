@@ -1,7 +1,9 @@
 # Notes
 
 ## Open questions about the spec
-None.
+- **Should a program's ramp keep within 5 degrees too?** A lowered target adds nothing to a program's
+  overshoot, but a fast ramp has some of its own, even on a fresh block: up to about 10 degrees at 120 a
+  minute. That's left alone, since curing it would change how every program ramps.
 
 ## Rules that must always hold
 1. Switching between manual and automatic never makes the power jump, by `RUN` either. The power doesn't

@@ -189,6 +189,10 @@ and a ramp goes only as fast as the loop can keep within the band. `PROGRAM 5 12
 seconds on the default block once it's tuned at 200, but 1,262 with the factory gains. With a `ki` of 0
 it may wait for ever. If `waited` keeps growing, tune the loop, widen the band or lower the rate.
 
+**A fast ramp can overshoot by more than 5 degrees,** whether or not the target was lowered before it, since
+the loop accumulates the power that it takes to climb. With `--lag 300`, tuned at 200, `PROGRAM 400 120/60/60`
+peaks at 128 on a fresh block, and at 126 on one that has cooled with `TARGET 0`.
+
 **A soak goes by the reading,** and not by the block. A sensor that sticks within the band keeps the
 count going unless it leads to a fault.
 
@@ -219,8 +223,8 @@ the loop would ask for if there were no error.
 - A run that ends without a fault goes back to the mode that it began in, with its earlier manual or
   accumulated power, or the power that holds the target if that's lower. Automatic eases in from that, or
   from the limit if that's lower still.
-- Unless `ki` is 0, from when the target is lowered until the reading has come down to it, the loop keeps no
-  more accumulated power than holds the reading. The 5 degrees either way are only tested.
+- Unless `ki` is 0, once a running loop's target is lowered, each second leaves no more accumulated power than
+  holds the reading, until that has come down to the target. The 5 degrees either way are only tested.
 - The smoothed rate that `kd` acts on gets at least a quarter nearer to the reading's real rate each
   second, so it dies away while the reading is still. Working out the power from it is only tested.
 

@@ -188,6 +188,15 @@ test "nor does it keep the manual power if the block is already at or past the f
   expect peak(bench_after(["POWER 100", "PROGRAM 5 20/1/0 50/1/60", "RUN", "STEP 3600"])) <= 51
 }
 
+// README.md has both figures.
+test "a fast ramp overshoots by itself, and by no more after a lowered target" {
+  var bench = Bench(Block(300, 10))
+  (earlier, expected): (List<Text>, Degrees) =
+    each(([], 128), (["AUTO", "STEP 3600", "TARGET 0", "STEP 3600"], 126))
+  send_all(edit bench, tune_at_200 + earlier + ["PROGRAM 400 120/60/60", "RUN", "STEP 3600"])
+  expect (peak(bench) - expected).abs() <= 0.5
+}
+
 // README.md has these figures.
 test "sluggish gains make a program wait, and with no ki it may never finish" {
   (gains, expected): (List<Text>, Str) = each(
