@@ -1,6 +1,8 @@
 import ./bench { TrendSize }
 import ./block { Block, Delay, Lag }
-import ./helpers { Script, Seconds, bench_after, peak, send, send_all, tune_at_200 }
+import ./helpers {
+  Script, Seconds, UsefulTarget, bench_after, peak, send, send_all, tune_at, tuned_and_holding,
+}
 import ./sensor { Condition }
 import ./units { Degrees, Percent, Power, Target }
 
@@ -142,7 +144,7 @@ test "a new target moves the power at once only when the loop has eased in" {
 // ## Taking over
 
 test "taking over from a warm-up by hand doesn't overshoot" {
-  var bench = bench_after(tune_at_200 + ["POWER 100", "STEP 60"])
+  var bench = bench_after(tune_at(200) + ["POWER 100", "STEP 60"])
   expect send(edit bench, "AUTO").contains(" mode=auto target=200.00 reading=117.25 power=100.00 ")
   bench.run(900)
   expect (bench.sensor.last - 200).abs() <= 0.1
@@ -150,7 +152,7 @@ test "taking over from a warm-up by hand doesn't overshoot" {
 }
 
 test "a block that manual holds at its target stays there, and takes a small correction" {
-  var bench = bench_after(tune_at_200 + ["POWER 45", "STEP 3600", "AUTO", "STEP 600"])
+  var bench = bench_after(tune_at(200) + ["POWER 45", "STEP 3600", "AUTO", "STEP 600"])
   for sample in bench.recent_samples(600) { expect (sample.block - 200).abs() <= 0.1 }
 
   send_all(edit bench, ["MANUAL", "TARGET 210", "AUTO", "STEP 300"])
@@ -159,7 +161,7 @@ test "a block that manual holds at its target stays there, and takes a small cor
 
 // Four degrees of noise are worth one point of accumulated power, and kd answers them too.
 test "a noisy reading at the takeover moves a held block by under a degree" (seconds: Seconds) {
-  var bench = bench_after(tune_at_200 + ["POWER 45", "STEP 3600", "SENSOR noisy"])
+  var bench = bench_after(tune_at(200) + ["POWER 45", "STEP 3600", "SENSOR noisy"])
   send_all(edit bench, ["STEP {seconds}", "AUTO", "SENSOR ok", "STEP 600"])
   for sample in bench.recent_samples(600) { expect (sample.block - 200).abs() < 1 }
 }
@@ -190,8 +192,7 @@ test "how hot a tuned block gets after a takeover from full power" {
   )
   readings: [Degrees] = [50, 100, 150, 190]
   for index, reading in readings {
-    var bench = Bench(Block(lag, delay))
-    send_all(edit bench, tune_at_200 + ["POWER 100"])
+    var bench = bench_after(tune_at(200) + ["POWER 100"], Block(lag, delay))
     while bench.sensor.last < reading { bench.run(1) }
 
     send_all(edit bench, ["AUTO", "STEP 3600"])
@@ -206,7 +207,7 @@ test "however the default block was warmed, taking over by 150 peaks at 205 or b
   spells: List<(Power?, Seconds)>,
   reading: EarlyReading,
 ) {
-  var bench = bench_after(tune_at_200)
+  var bench = bench_after(tune_at(200))
   for (power, seconds) in spells + [(100, 120)] {
     send_all(edit bench, if power is some(given) { ["MANUAL", "POWER {given}"] } else { ["AUTO"] })
     for _ in 0..seconds {
@@ -236,8 +237,7 @@ test "on any block, a takeover that's in time goes at most 5 degrees past the ta
   power: Power,
   seconds: Seconds,
 ) {
-  var bench = Bench(Block(lag, delay))
-  send_all(edit bench, ["TARGET {target}", "TUNE", "STEP 3600", "ACCEPT"])
+  var bench = bench_after(tune_at(target), Block(lag, delay))
   send_all(edit bench, ["POWER {start}", "STEP 3600"])
   direction = if bench.block.temperature() < target { 1 } else { -1 }
   send_all(edit bench, ["POWER {power}", "STEP {seconds}"])
@@ -253,7 +253,8 @@ test "on any block, a takeover that's in time goes at most 5 degrees past the ta
 // ## Lowering the target
 
 test "a warm-up after the heat was turned off doesn't overshoot" {
-  var bench = bench_after(tune_at_200 + ["AUTO", "STEP 3600", "TARGET 0"])
+  var bench = tuned_and_holding(200)
+  send_all(edit bench, ["TARGET 0"])
   expect send(edit bench, "STEP 3600").contains(" reading=20.00 power=0.00 ")
   lines: List<Text> =
     each(["TARGET 50"], ["PROGRAM 5 50/20/60", "RUN"], ["PROGRAM 400 50/600/0", "RUN"])
@@ -263,23 +264,16 @@ test "a warm-up after the heat was turned off doesn't overshoot" {
 }
 
 test "nor does one that begins partway through cooling" {
-  var bench = Bench(Block(60, 20))
-  send_all(edit bench, tune_at_200 + ["TARGET 380", "AUTO", "STEP 3600", "TARGET 0", "STEP 100"])
-  send_all(edit bench, ["TARGET 150"])
+  var bench = tuned_and_holding(380, Block(60, 20))
+  send_all(edit bench, ["TARGET 0", "STEP 100", "TARGET 150"])
   expect send(edit bench, "STEP 3600").contains(" reading=150.00 ")
   expect peak(bench) <= 155
 }
 
 test "nor does one that follows a takeover above the target" {
-  var bench = bench_after(tune_at_200 + ["POWER 45", "STEP 3600", "TARGET 0", "AUTO", "STEP 3600"])
+  var bench = bench_after(tune_at(200) + ["POWER 45", "STEP 3600", "TARGET 0", "AUTO", "STEP 3600"])
   send_all(edit bench, ["TARGET 50", "STEP 3600"])
   expect peak(bench) <= 55
-}
-
-fn settled_at(lag: Lag, delay: Delay, target: Target) -> Bench {
-  var bench = Bench(Block(lag, delay))
-  send_all(edit bench, tune_at_200 + ["TARGET {target}", "AUTO", "STEP 3600"])
-  bench
 }
 
 // Raises the target to this far above the reading, or above the target if that's higher.
@@ -300,7 +294,7 @@ test "any tuned block keeps within 5 degrees of a lowered target, and of one tha
   pause: Seconds,
   margin: Margin,
 ) {
-  var bench = settled_at(lag, delay, max(first, second))
+  var bench = tuned_and_holding(max(first, second), Block(lag, delay))
   lowered = min(first, second)
   send_all(edit bench, ["TARGET {lowered}"])
   for seconds in [pause, 3 * pause, 1800] {
@@ -315,7 +309,7 @@ test "any tuned block keeps within 5 degrees of a lowered target, and of one tha
 
 // The block goes on falling for its whole delay after the raise, and the loop then has to catch it.
 test "so does a fast block whose target is raised to the reading as it falls" {
-  var bench = settled_at(60, each(5, 20), 400)
+  var bench = tuned_and_holding(400, Block(60, each(5, 20)))
   send_all(edit bench, ["TARGET {each(0, 200, 300)}"])
   for _ in 0..20 {
     bench.run(4)
@@ -421,8 +415,7 @@ test "heating that produces no rise latches a fault before the block runs away" 
 }
 
 test "a sensor that comes loose on the fastest block turns the heater off within seconds" {
-  var bench = Bench(Block(60, 5))
-  send_all(edit bench, ["TARGET 200", "TUNE", "STEP 3600", "ACCEPT", "AUTO", "STEP 3600"])
+  var bench = tuned_and_holding(200, Block(60, 5))
   send_all(edit bench, ["SENSOR loose"])
   for line in ["STEP 5", "STEP 300"] {
     status = send(edit bench, line)
@@ -496,8 +489,7 @@ test "a sensor that sticks above the target is noticed too, and again after a re
 }
 
 test "a heater that's mended in time gets no fault while the block climbs back" {
-  var bench = Bench(Block(60, 5))
-  send_all(edit bench, ["TARGET 200", "TUNE", "STEP 3600", "ACCEPT", "AUTO", "STEP 3600"])
+  var bench = tuned_and_holding(200, Block(60, 5))
   send_all(edit bench, ["HEATER dead", "STEP 40", "HEATER ok"])
   expect send(edit bench, "STEP 3600")
     .ends_with(" mode=auto target=200.00 reading=200.00 power=45.00 tuning=settled fault=none")
@@ -610,15 +602,12 @@ test "a later run replaces the proposal, and accepting it leaves the loop runnin
   expect send(edit bench, "STATUS") == status
 }
 
-type UsefulTarget = Target where it >= 30
-
 test "tuned gains take any block from cold to its target, and hold it there" (
   lag: Lag,
   delay: Delay,
   target: UsefulTarget,
 ) {
-  var bench = Bench(Block(lag, delay))
-  send_all(edit bench, ["TARGET {target}", "TUNE", "STEP 3600", "ACCEPT", "STEP 3600", "AUTO"])
+  var bench = bench_after(tune_at(target) + ["STEP 3600", "AUTO"], Block(lag, delay))
   for second in 0..2400 {
     bench.run(1)
     error = bench.block.temperature() - target
@@ -776,14 +765,15 @@ test "the limit can be set during a fault, and a reset keeps it" {
 }
 
 test "a limited warm-up reaches its target without overshoot" {
-  var bench = bench_after(tune_at_200 + ["LIMIT 60", "AUTO"])
+  var bench = bench_after(tune_at(200) + ["LIMIT 60", "AUTO"])
   expect send(edit bench, "STEP 60").contains(" reading=67.55 power=60.00 ")
   expect send(edit bench, "STEP 1740").contains(" reading=200.00 power=45.00 ")
   expect bench.recent_samples(1800).all(sample => sample.power <= 60 and sample.block <= 201)
 }
 
 test "too low a limit leaves the block short with no fault, and raising it doesn't overshoot" {
-  var bench = bench_after(tune_at_200 + ["AUTO", "STEP 3600", "LIMIT 30"])
+  var bench = tuned_and_holding(200)
+  send_all(edit bench, ["LIMIT 30"])
   expect send(edit bench, "STATUS").contains(" power=45.00 ")
   expect send(edit bench, "STEP 1").contains(" power=30.00 ")
   expect send(edit bench, "STEP 3600")
@@ -829,7 +819,7 @@ test "a takeover from above the limit doesn't jump, and stops at the limit" {
 }
 
 test "a takeover from above the limit eases all the way down to it" {
-  var bench = bench_after(tune_at_200 + ["PROGRAM 400 200/600/0", "LIMIT 30", "POWER 80"])
+  var bench = bench_after(tune_at(200) + ["PROGRAM 400 200/600/0", "LIMIT 30", "POWER 80"])
   expect send(edit bench, each("AUTO", "RUN")).contains(" power=80.00 ")
   bench.run(15)
   expect recent_powers(bench, 15)
@@ -837,7 +827,7 @@ test "a takeover from above the limit eases all the way down to it" {
 }
 
 test "so does a loop whose limit is lowered as it eases in, but one that has eased in is cut at once" {
-  var bench = bench_after(tune_at_200 + ["POWER 80", "AUTO"])
+  var bench = bench_after(tune_at(200) + ["POWER 80", "AUTO"])
   expect send(edit bench, "STEP 2").contains(" power=81.50 ")
   send_all(edit bench, ["LIMIT 30", "STEP 3"])
   expect recent_powers(bench, 3) == [80, 78, 75.5]
@@ -867,8 +857,7 @@ test "any tuned block settles where the limit lets it, and overshoots by at most
   target: UsefulTarget,
   limit: Power,
 ) {
-  var bench = Bench(Block(lag, delay))
-  send_all(edit bench, ["TARGET {target}", "TUNE", "STEP 3600", "ACCEPT", "AUTO", "STEP 3600"])
+  var bench = tuned_and_holding(target, Block(lag, delay), tuned_at: target)
   send_all(edit bench, ["LIMIT {limit}", "STEP 3600"])
   expect (bench.sensor.last - min(target, Degrees.units(2000 + 4 * limit.units))).abs() <= 0.1
   send_all(edit bench, ["LIMIT 100", "STEP 3600"])

@@ -1,7 +1,7 @@
 // These tests drive programs as a caller would.
 import ./bench { Bench, Heater }
 import ./block { Block, Delay, Lag }
-import ./helpers { Seconds, bench_after, peak, send, send_all, tune_at_200 }
+import ./helpers { Seconds, bench_after, peak, send, send_all, tune_at, tuned_and_holding }
 import ./sensor
 import ./units { Power }
 
@@ -9,7 +9,7 @@ fn progress(edit bench: Bench) -> Text { send(edit bench, "PROGRESS") }
 
 // A tuned block that has just begun to soak for ten minutes at 200.
 fn soaking() -> Bench {
-  bench_after(tune_at_200 + ["POWER 45", "STEP 3600", "PROGRAM 5 200/20/600", "RUN"])
+  bench_after(tune_at(200) + ["POWER 45", "STEP 3600", "PROGRAM 5 200/20/600", "RUN"])
 }
 
 // ## Storing
@@ -82,7 +82,7 @@ test "a program can be stored during a fault or a tuning run, and doesn't distur
 // ## Running
 
 test "a tuned block follows a program up, up again and down" {
-  var bench = bench_after(tune_at_200 + ["PROGRAM 5 120/20/300 200/10/600 50/15/0"])
+  var bench = bench_after(tune_at(200) + ["PROGRAM 5 120/20/300 200/10/600 50/15/0"])
   expect send(edit bench, "RUN").contains(" mode=auto target=20.00 reading=20.00 power=0.00 ")
   expect send(edit bench, "STEP 300").contains(" target=114.00 ")
   bench.run(300)
@@ -168,7 +168,7 @@ test "from a reading over 400 a ramp begins at 400, and waits for the block to c
 }
 
 test "RUN takes over from a warm-up by hand without a jump or an overshoot" {
-  var bench = bench_after(tune_at_200 + ["POWER 100", "STEP 60", "PROGRAM 5 150/20/60"])
+  var bench = bench_after(tune_at(200) + ["POWER 100", "STEP 60", "PROGRAM 5 150/20/60"])
   expect send(edit bench, "RUN").contains(" mode=auto target=117.25 reading=117.25 power=100.00 ")
   status = send(edit bench, "STEP 1")
   expect status.contains(" target=117.58 ") and status.contains(" power=99.50 ")
@@ -193,14 +193,14 @@ test "a fast ramp overshoots by itself, and by no more after a lowered target" {
   var bench = Bench(Block(300, 10))
   (earlier, expected): (List<Text>, Degrees) =
     each(([], 128), (["AUTO", "STEP 3600", "TARGET 0", "STEP 3600"], 126))
-  send_all(edit bench, tune_at_200 + earlier + ["PROGRAM 400 120/60/60", "RUN", "STEP 3600"])
+  send_all(edit bench, tune_at(200) + earlier + ["PROGRAM 400 120/60/60", "RUN", "STEP 3600"])
   expect (peak(bench) - expected).abs() <= 0.5
 }
 
 // README.md has these figures.
 test "sluggish gains make a program wait, and with no ki it may never finish" {
   (gains, expected): (List<Text>, Str) = each(
-    (tune_at_200, "OK program=done segment=1 soaked=300 waited=18"),
+    (tune_at(200), "OK program=done segment=1 soaked=300 waited=18"),
     ([], "OK program=done segment=1 soaked=300 waited=1262"),
     (["GAINS 2 0 0"], "OK program=running segment=1 soaked=0 waited=3464"),
   )
@@ -209,7 +209,7 @@ test "sluggish gains make a program wait, and with no ki it may never finish" {
 }
 
 test "a program waits for a limit that's too low, and finishes once it's raised" {
-  var bench = bench_after(tune_at_200 + ["LIMIT 20", "PROGRAM 5 150/20/60", "RUN"])
+  var bench = bench_after(tune_at(200) + ["LIMIT 20", "PROGRAM 5 150/20/60", "RUN"])
   expect send(edit bench, "STEP 3600").contains(" target=105.33 reading=100.00 power=20.00 ")
   expect progress(edit bench).starts_with("OK program=running segment=1 soaked=0 ")
   send_all(edit bench, ["LIMIT 50"])
@@ -218,7 +218,7 @@ test "a program waits for a limit that's too low, and finishes once it's raised"
 }
 
 test "an old target doesn't make a program with a wide band overheat the block" {
-  var bench = bench_after(tune_at_200 + ["TARGET 300", "PROGRAM 400 50/1/60"])
+  var bench = bench_after(tune_at(200) + ["TARGET 300", "PROGRAM 400 50/1/60"])
   expect send(edit bench, "RUN").contains(" target=20.00 ")
   expect send(edit bench, "STEP 600").contains(" target=30.00 ")
   send_all(edit bench, ["PAUSE", "TARGET 35"])
@@ -229,8 +229,8 @@ test "an old target doesn't make a program with a wide band overheat the block" 
 }
 
 test "nor does the old reading of a sensor that was stuck" {
-  var bench = bench_after(tune_at_200 + ["TARGET 300", "AUTO", "STEP 3600", "SENSOR stuck"])
-  send_all(edit bench, ["TARGET 20"])
+  var bench = tuned_and_holding(300)
+  send_all(edit bench, ["SENSOR stuck", "TARGET 20"])
   expect send(edit bench, "STEP 3600").ends_with(" fault=no_fall")
   send_all(edit bench, ["SENSOR ok"])
   expect send(edit bench, "AUTO") == "ERR faulted"
@@ -328,7 +328,7 @@ test "PAUSE and STOP leave the loop holding the target where the ramp was" {
     ("PAUSE", "OK program=paused segment=1 soaked=0 waited=18"),
     ("STOP", "OK program=ready segment=1 soaked=0 waited=0"),
   )
-  var bench = bench_after(tune_at_200 + ["PROGRAM 5 120/20/300", "RUN"])
+  var bench = bench_after(tune_at(200) + ["PROGRAM 5 120/20/300", "RUN"])
   status = send(edit bench, "STEP 300")
   expect send(edit bench, line) == status
   expect send(edit bench, "STEP 3600").contains(" mode=auto target=114.00 reading=114.00 ")

@@ -1,10 +1,10 @@
 import ./block { Delay }
-import ./helpers { Script, send, send_all }
+import ./helpers { Script, send, send_all, tuned_and_holding }
 import ./protocol { Command }
 import ./units { Degrees, Percent, Power, Target }
 import ./commands
 
-type Breakage = stuck | loose
+type FalseReading = stuck | loose
 type Control = manual | auto | tune
 
 // Runs the bench, and returns the hottest that the block got.
@@ -31,19 +31,13 @@ fn worst_case(bench: Bench, delay: Delay) -> F64 {
   420.01 - (420.0 - level) * (1.0 - 1.0 / F64(bench.block.lag)).pow(seconds)
 }
 
-fn tuned_and_holding(lag: Lag, delay: Delay, target: Target) -> Bench {
-  var bench = Bench(Block(lag, delay))
-  send_all(edit bench, ["TARGET {target}", "TUNE", "STEP 3600", "ACCEPT", "AUTO", "STEP 3600"])
-  bench
-}
-
 test "whenever the sensor breaks, no commands take the block past its worst case" (
   lag: Lag,
   delay: Delay,
   target: Target,
   control: Control,
   before: Script,
-  breakage: Breakage,
+  condition: FalseReading,
   after: Script,
 ) {
   var bench = Bench(Block(lag, delay))
@@ -53,7 +47,7 @@ test "whenever the sensor breaks, no commands take the block past its worst case
     bench.run(pause)
   }
 
-  send_all(edit bench, ["SENSOR {breakage.name}"])
+  send_all(edit bench, ["SENSOR {condition.name}"])
   limit = worst_case(bench, delay)
   flat_out: Script = [(:abort, 1), (:set_heater(:ok), 1), (:manual, 1), (:set_power(100), 120)]
   for (command, pause) in after + flat_out {
@@ -91,7 +85,7 @@ test "a loose sensor is noticed on any block and in any mode, with no change of 
   target: WarmTarget,
   control: Control,
 ) {
-  var bench = tuned_and_holding(lag, delay, target)
+  var bench = tuned_and_holding(target, Block(lag, delay), tuned_at: target)
   send_all(edit bench, [control.name, "SENSOR loose"])
   limit = worst_case(bench, delay)
   expect F64(hottest_in(edit bench, 1800)) <= limit
@@ -150,7 +144,7 @@ test "how hot a broken sensor lets a tuned block get from 200" {
     each((60, 5, 203, 341), (60, 20, 202, 341), (180, 10, 202, 263), (300, 20, 201, 241))
   (lines, expected, fault): (List<Str>, Int, Str) =
     each((["SENSOR loose"], loose, "fast_fall"), (["SENSOR stuck", "TARGET 400"], stuck, "no_rise"))
-  var bench = tuned_and_holding(lag, delay, 200)
+  var bench = tuned_and_holding(200, Block(lag, delay))
   send_all(edit bench, lines)
   expect (hottest_in(edit bench, 600) - Degrees(expected)).abs() <= 0.5
   expect send(edit bench, "STATUS").ends_with(" fault={fault}")

@@ -1,4 +1,5 @@
 import ./block { Block, Delay, Lag }
+import ./helpers { UsefulTarget }
 
 fn swing(off: Seconds, on: Seconds, height: Reading) -> Swing {
   Swing { off, on, high: 100 + height, low: 100 }
@@ -80,8 +81,6 @@ test "a run gets a full hour" {
 
   expect run.advance(20) is :timed_out
 }
-
-type UsefulTarget = Target where it >= 30
 
 test "any block settles at any useful target" (lag: Lag, delay: Delay, target: UsefulTarget) {
   expect tune(Block(lag, delay), target) is :settled(_)
