@@ -1,7 +1,8 @@
 import ./bench { TrendSize }
 import ./block { Block, Delay, Lag }
 import ./helpers {
-  Script, Seconds, UsefulTarget, bench_after, peak, send, send_all, tune_at, tuned_and_holding,
+  Script, Seconds, UsefulTarget, bench_after, peak, send, send_all, trough, tune_at,
+  tuned_and_holding,
 }
 import ./sensor { Condition }
 import ./units { Degrees, Percent, Power, Target }
@@ -148,12 +149,12 @@ test "taking over from a warm-up by hand doesn't overshoot" {
   expect send(edit bench, "AUTO").contains(" mode=auto target=200.00 reading=117.25 power=100.00 ")
   bench.run(900)
   expect (bench.sensor.last - 200).abs() <= 0.1
-  expect bench.recent_samples(900).all(sample => sample.block <= 205)
+  expect peak(bench, 900) <= 205
 }
 
 test "a block that manual holds at its target stays there, and takes a small correction" {
   var bench = bench_after(tune_at(200) + ["POWER 45", "STEP 3600", "AUTO", "STEP 600"])
-  for sample in bench.recent_samples(600) { expect (sample.block - 200).abs() <= 0.1 }
+  expect trough(bench, 600) >= 199.9 and peak(bench, 600) <= 200.1
 
   send_all(edit bench, ["MANUAL", "TARGET 210", "AUTO", "STEP 300"])
   expect (bench.sensor.last - 210).abs() <= 1
@@ -163,13 +164,13 @@ test "a block that manual holds at its target stays there, and takes a small cor
 test "a noisy reading at the takeover moves a held block by under a degree" (seconds: Seconds) {
   var bench = bench_after(tune_at(200) + ["POWER 45", "STEP 3600", "SENSOR noisy"])
   send_all(edit bench, ["STEP {seconds}", "AUTO", "SENSOR ok", "STEP 600"])
-  for sample in bench.recent_samples(600) { expect (sample.block - 200).abs() < 1 }
+  expect trough(bench, 600) > 199 and peak(bench, 600) < 201
 }
 
 test "the factory gains don't overshoot after a takeover either" {
   var bench =
     bench_after(["TARGET 200", "POWER 100", "STEP {each(1, 60, 80)}", "AUTO", "STEP 3600"])
-  expect bench.recent_samples(3600).all(sample => sample.block <= 205)
+  expect peak(bench) <= 205
   expect bench.sensor.last == 200
 }
 
@@ -215,7 +216,7 @@ test "however the default block was warmed, taking over by 150 peaks at 205 or b
       next.run(1)
       if next.sensor.last > reading {
         send_all(edit bench, ["MANUAL", "AUTO", "STEP 900"])
-        expect bench.recent_samples(900).all(sample => sample.block <= 205)
+        expect peak(bench, 900) <= 205
         expect (bench.sensor.last - 200).abs() <= 0.1
         return
       }
@@ -247,7 +248,8 @@ test "on any block, a takeover that's in time goes at most 5 degrees past the ta
   if (left_alone.block.temperature() - target) * direction >= 0 { return }
 
   send_all(edit bench, ["AUTO", "STEP 1800"])
-  for sample in bench.recent_samples(1800) { expect (sample.block - target) * direction <= 5 }
+  furthest = if direction > 0 { peak(bench, 1800) } else { trough(bench, 1800) }
+  expect (furthest - target) * direction <= 5
 }
 
 // ## Lowering the target
@@ -280,7 +282,7 @@ test "nor does one that follows a takeover above the target" {
 fn expect_gentle_raise(take bench: Bench, margin: Degrees) {
   raised = min(max(bench.sensor.last, bench.controller.target) + margin, 400)
   send_all(edit bench, ["TARGET {raised}", "STEP 900"])
-  for sample in bench.recent_samples(900) { expect sample.block <= raised + 5 }
+  expect peak(bench, 900) <= raised + 5
 }
 
 type Margin = Degrees where 0 <= it <= 100
@@ -299,8 +301,7 @@ test "any tuned block keeps within 5 degrees of a lowered target, and of one tha
   send_all(edit bench, ["TARGET {lowered}"])
   for seconds in [pause, 3 * pause, 1800] {
     bench.run(seconds)
-    for sample in bench.recent_samples(seconds) { expect sample.block >= lowered - 5 }
-
+    expect trough(bench, seconds) >= lowered - 5
     expect_gentle_raise(bench, margin)
   }
 
@@ -400,12 +401,8 @@ test "heating that produces no rise latches a fault before the block runs away" 
   var bench = bench_after(["GAINS 3 0.03 20", "TARGET 200", "AUTO", "STEP 3600"])
   (cause, fault) =
     each(("SENSOR stuck", "no_rise"), ("SENSOR loose", "fast_fall"), ("HEATER dead", "no_rise"))
-  send_all(edit bench, [cause, "TARGET 220"])
-  for _ in 0..90 {
-    bench.run(1)
-    expect bench.block.temperature() < 270
-  }
-
+  send_all(edit bench, [cause, "TARGET 220", "STEP 90"])
+  expect peak(bench, 90) < 270
   expect send(edit bench, "STATUS").ends_with(" power=0.00 tuning=never_run fault={fault}")
 
   // The first reason is kept.
@@ -423,7 +420,7 @@ test "a sensor that comes loose on the fastest block turns the heater off within
     expect status.contains(" mode=fault ")
   }
 
-  expect bench.recent_samples(305).all(sample => sample.block <= 215)
+  expect peak(bench, 305) <= 215
 }
 
 test "the fastest block can cool from its hottest through noise" {
@@ -568,10 +565,8 @@ test "no pattern of power takes the block far past a stuck reading" (
   limit = bench.block.temperature() + 20 + Degrees(4 * 3100 / lag + 1)
   for (power, seconds) in pattern + [(100, 120)] {
     _ = send(edit bench, "POWER {power}")
-    for _ in 0..seconds {
-      bench.run(1)
-      expect bench.block.temperature() <= limit
-    }
+    bench.run(seconds)
+    expect peak(bench, seconds) <= limit
   }
 }
 
@@ -608,12 +603,9 @@ test "tuned gains take any block from cold to its target, and hold it there" (
   target: UsefulTarget,
 ) {
   var bench = bench_after(tune_at(target) + ["STEP 3600", "AUTO"], Block(lag, delay))
-  for second in 0..2400 {
-    bench.run(1)
-    error = bench.block.temperature() - target
-    expect error <= 5
-    if second >= 1800 { expect error.abs() <= 0.1 }
-  }
+  bench.run(2400)
+  expect peak(bench, 2400) <= target + 5
+  expect trough(bench, 600) >= target - 0.1 and peak(bench, 600) <= target + 0.1
 }
 
 test "a run that doesn't settle leaves the gains and the last proposal as they were" {
@@ -721,10 +713,8 @@ test "nor the power that the loop had for a hotter target" {
 test "a block that was holding its target doesn't sag after a run" {
   var bench = bench_after(["TARGET 200", "AUTO", "STEP 3600", "TUNE"])
   finish_run(edit bench)
-  for _ in 0..1200 {
-    bench.run(1)
-    expect (bench.block.temperature() - 200).abs() <= 15
-  }
+  bench.run(1200)
+  expect trough(bench, 1200) >= 185 and peak(bench, 1200) <= 215
 }
 
 // ## The limit
@@ -768,7 +758,8 @@ test "a limited warm-up reaches its target without overshoot" {
   var bench = bench_after(tune_at(200) + ["LIMIT 60", "AUTO"])
   expect send(edit bench, "STEP 60").contains(" reading=67.55 power=60.00 ")
   expect send(edit bench, "STEP 1740").contains(" reading=200.00 power=45.00 ")
-  expect bench.recent_samples(1800).all(sample => sample.power <= 60 and sample.block <= 201)
+  expect bench.recent_samples(1800).all(sample => sample.power <= 60)
+  expect peak(bench, 1800) <= 201
 }
 
 test "too low a limit leaves the block short with no fault, and raising it doesn't overshoot" {
@@ -780,7 +771,7 @@ test "too low a limit leaves the block short with no fault, and raising it doesn
     .ends_with(" reading=140.00 power=30.00 tuning=settled fault=none")
   send_all(edit bench, ["LIMIT 100"])
   expect send(edit bench, "STEP 3600").contains(" reading=200.00 power=45.00 ")
-  expect bench.recent_samples(3600).all(sample => sample.block <= 205)
+  expect peak(bench) <= 205
 }
 
 fn recent_powers(bench: Bench, seconds: TrendSize) -> List<Power> {
@@ -862,7 +853,7 @@ test "any tuned block settles where the limit lets it, and overshoots by at most
   expect (bench.sensor.last - min(target, Degrees.units(2000 + 4 * limit.units))).abs() <= 0.1
   send_all(edit bench, ["LIMIT 100", "STEP 3600"])
   expect (bench.sensor.last - target).abs() <= 0.1
-  expect bench.recent_samples(3600).all(sample => sample.block <= target + 5)
+  expect peak(bench) <= target + 5
 }
 
 // ## The trend

@@ -1,5 +1,5 @@
 // Drives a bench as a caller would.
-import ./bench { Bench }
+import ./bench { Bench, TrendSize }
 import ./block { Block }
 import ./commands
 import ./protocol { Command }
@@ -41,7 +41,16 @@ pub fn tuned_and_holding(
   bench_after(tune_at(tuned_at) + ["TARGET {target}", "AUTO", "STEP 3600"], block)
 }
 
-// The hottest that the block has been in the last hour.
-pub fn peak(bench: Bench) -> Degrees {
-  bench.recent_samples(3600).map(sample => sample.block).max() else panic("no time has passed")
+fn temperatures(bench: Bench, seconds: TrendSize) -> List<Degrees> {
+  bench.recent_samples(seconds).map(sample => sample.block)
+}
+
+// The hottest that the block has been in the last so many seconds.
+pub fn peak(bench: Bench, seconds: TrendSize = 3600) -> Degrees {
+  temperatures(bench, seconds).max() else panic("no time has passed")
+}
+
+// The coolest that the block has been in the last so many seconds.
+pub fn trough(bench: Bench, seconds: TrendSize = 3600) -> Degrees {
+  temperatures(bench, seconds).min() else panic("no time has passed")
 }

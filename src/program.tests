@@ -91,7 +91,7 @@ test "a tuned block follows a program up, up again and down" {
   bench.run(1)
   expect progress(edit bench) == "OK program=done segment=3 soaked=0 waited=19"
   expect send(edit bench, "STEP 1301").contains(" mode=auto target=50.00 reading=50.00 ")
-  expect bench.recent_samples(3600).all(sample => sample.block <= 203)
+  expect peak(bench) <= 203
 }
 
 test "each second goes to one ramp or one soak, and a done program runs again" {
@@ -174,7 +174,7 @@ test "RUN takes over from a warm-up by hand without a jump or an overshoot" {
   expect status.contains(" target=117.58 ") and status.contains(" power=99.50 ")
   bench.run(899)
   expect progress(edit bench).starts_with("OK program=done ")
-  expect bench.recent_samples(900).all(sample => sample.block <= 151)
+  expect peak(bench, 900) <= 151
 }
 
 test "nor does it keep the manual power if the block is already at or past the first segment" {
@@ -225,7 +225,7 @@ test "an old target doesn't make a program with a wide band overheat the block" 
   expect send(edit bench, "RUN").contains(" target=35.00 reading=29.85 ")
   bench.run(3000)
   expect progress(edit bench).starts_with("OK program=done ")
-  expect bench.recent_samples(3600).all(sample => sample.block <= 51)
+  expect peak(bench) <= 51
 }
 
 test "nor does the old reading of a sensor that was stuck" {

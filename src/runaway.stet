@@ -16,7 +16,10 @@ import ./units { Power, Reading }
 pub proof fn starts_contained(bench: Bench) {
   require bench.sensor.condition is :stuck | :loose, has_seen_last_reading(bench)
 
-  claim is_contained(bench, max(bench.sensor.last.units * 10_000 + 21_000_000, peak(bench.block)))
+  claim is_contained(
+    bench,
+    max(bench.sensor.last.units * 10_000 + 21_000_000, coming_peak(bench.block)),
+  )
 
   peak_is_highest(bench.block.lag, bench.block.microdegrees, bench.block.in_transit.items())
 }
@@ -42,7 +45,7 @@ pub spec fn is_contained(bench: Bench, level: Int) -> Bool {
   bench.sensor.condition is :stuck | :loose
     and has_seen_last_reading(bench)
     and bench.sensor.last.units * 10_000 + 21_000_000 <= level
-    and (peak(block) - level) * block.lag <= 40_000 * 310_000
+    and (coming_peak(block) - level) * block.lag <= 40_000 * 310_000
     and (bench.controller.mode is :faulted(_)
       or (destination(block) - level) * block.lag <= 40_000 * counted)
 }
@@ -55,7 +58,7 @@ spec fn destination(block: Block) -> Int {
 }
 
 // The hottest that it will be until then.
-pub spec fn peak(block: Block) -> Int {
+pub spec fn coming_peak(block: Block) -> Int {
   hottest(block.lag, block.microdegrees, block.in_transit.items())
 }
 
@@ -99,8 +102,8 @@ proof fn delay_moves_on(before: Block, after: Block, power: Power) {
   require after.follows(before, power)
 
   claim destination(after) == after_one(before.lag, destination(before), power)
-  claim peak(after) <= max(peak(before), destination(after))
-  claim destination(before) <= peak(before)
+  claim coming_peak(after) <= max(coming_peak(before), destination(after))
+  claim destination(before) <= coming_peak(before)
 
   one_more_power(before.lag, after.microdegrees, before.in_transit.items()[1..], power)
   peak_is_highest(before.lag, before.microdegrees, before.in_transit.items())

@@ -1,5 +1,5 @@
 import ./block { Delay }
-import ./helpers { Script, send, send_all, tuned_and_holding }
+import ./helpers { Script, peak, send, send_all, tuned_and_holding }
 import ./protocol { Command }
 import ./units { Degrees, Percent, Power, Target }
 import ./commands
@@ -7,25 +7,15 @@ import ./commands
 type FalseReading = stuck | loose
 type Control = manual | auto | tune
 
-// Runs the bench, and returns the hottest that the block got.
-fn hottest_in(edit bench: Bench, seconds: Int) -> Degrees {
-  var highest = bench.block.temperature()
-  for _ in 0..seconds {
-    bench.run(1)
-    highest = max(highest, bench.block.temperature())
-  }
-
-  highest
-}
-
 // This is tighter than the proved bound, since it allows for the heat that the block loses. Nothing
 // does worse than full power from the level, for as long as the watchdog allows at the last
 // reading.
 fn worst_case(bench: Bench, delay: Delay) -> F64 {
   var ahead = copy bench
   ahead.heater = :dead
+  ahead.run(delay)
   reading = F64(bench.sensor.last)
-  level = max(reading + 21.0, F64(hottest_in(edit ahead, delay)))
+  level = max(reading + 21.0, F64(peak(ahead, delay + 1)))  // from now until the delay is over
   if level >= 420.0 { return 420.0 }
   seconds = 3000.0 / ((400.0 - reading) / 4.0) + 1.0
   420.01 - (420.0 - level) * (1.0 - 1.0 / F64(bench.block.lag)).pow(seconds)
@@ -53,13 +43,10 @@ test "whenever the sensor breaks, no commands take the block past its worst case
   for (command, pause) in after + flat_out {
     if command is :reset | :set_sensor(_) { continue }
 
-    // A STEP would hide its own seconds, so they're run here.
-    if command is not :step(_) {
-      _ = commands.run(edit bench, command) catch _ {}
-    }
-
-    seconds = if command is :step(steps) { steps + pause } else { pause }
-    expect F64(hottest_in(edit bench, seconds)) <= limit
+    _ = commands.run(edit bench, command) catch _ {}
+    if command is :step(seconds) { expect F64(peak(bench, seconds)) <= limit }
+    bench.run(pause)
+    expect F64(peak(bench, pause)) <= limit
   }
 }
 
@@ -69,11 +56,11 @@ test "creeping up under the allowance and then going flat out comes close to the
   power = each(0, 20, 45, 70)
   send_all(edit bench, ["POWER {power}", "STEP 3600", "SENSOR stuck"])
   limit = worst_case(bench, delay)
-  send_all(edit bench, ["POWER {power + 5}", "STEP 3600", "POWER 100"])
+  send_all(edit bench, ["POWER {power + 5}", "STEP 3600", "POWER 100", "STEP 300"])
 
   // The level has a degree to spare, and this may leave up to a second of the count unused.
   slack = 1.0 + (420.0 - limit) / F64(bench.block.lag)
-  expect limit - slack <= F64(hottest_in(edit bench, 300)) <= limit
+  expect limit - slack <= F64(peak(bench, 300)) <= limit
   expect bench.controller.mode is :faulted(:no_rise)
 }
 
@@ -88,7 +75,8 @@ test "a loose sensor is noticed on any block and in any mode, with no change of 
   var bench = tuned_and_holding(target, Block(lag, delay), tuned_at: target)
   send_all(edit bench, [control.name, "SENSOR loose"])
   limit = worst_case(bench, delay)
-  expect F64(hottest_in(edit bench, 1800)) <= limit
+  bench.run(1800)
+  expect F64(peak(bench, 1800)) <= limit
   expect bench.controller.mode is :faulted(_)
 }
 
@@ -146,15 +134,20 @@ test "how hot a broken sensor lets a tuned block get from 200" {
     each((["SENSOR loose"], loose, "fast_fall"), (["SENSOR stuck", "TARGET 400"], stuck, "no_rise"))
   var bench = tuned_and_holding(200, Block(lag, delay))
   send_all(edit bench, lines)
-  expect (hottest_in(edit bench, 600) - Degrees(expected)).abs() <= 0.5
+  bench.run(600)
+  expect (peak(bench, 600) - Degrees(expected)).abs() <= 0.5
   expect send(edit bench, "STATUS").ends_with(" fault={fault}")
 }
 
 test "at 5% or less a loose sensor goes unnoticed, and the block stays at or under 40 degrees" {
   power = each(0, 2, 5)
   var bench = Bench(Block(each(60, 300)))
-  send_all(edit bench, ["POWER {power}", "STEP 3600", "SENSOR loose"])
-  expect hottest_in(edit bench, 7200) <= 40
+  send_all(edit bench, ["POWER {power}", "STEP 3600"])
+  for line in ["SENSOR loose", "STEP 3600", "STEP 3600"] {
+    send_all(edit bench, [line])
+    expect peak(bench) <= 40
+  }
+
   expect bench.controller.mode is :manual
 }
 
@@ -162,7 +155,11 @@ test "just over 5% it's noticed, slowly" {
   (power, seconds): (Percent, Int) = each((5.01, 300_001), (6, 3001), (10, 601))
   var bench = Bench()
   send_all(edit bench, ["SENSOR loose", "POWER {power}"])
-  expect hottest_in(edit bench, seconds - 1) <= Degrees.units(2000 + 4 * power.units)
+  while bench.time < seconds - 1 {
+    bench.run(min(seconds - 1 - bench.time, 3600))
+    expect peak(bench) <= Degrees.units(2000 + 4 * power.units)
+  }
+
   expect bench.controller.mode is :manual
   expect send(edit bench, "STEP 1").ends_with(" fault=no_rise")
 }
