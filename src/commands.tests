@@ -1,8 +1,8 @@
 import ./bench { TrendSize }
 import ./block { Block, Delay, Lag }
 import ./helpers {
-  Script, Seconds, UsefulTarget, bench_after, peak, send, send_all, trough, tune_at,
-  tuned_and_holding,
+  Script, Seconds, UsefulTarget, bench_after, peak, play, play_watching, without, send, send_all,
+  trough, tune_at, tuned_and_holding,
 }
 import ./sensor { Condition }
 import ./units { Degrees, Percent, Power, Target }
@@ -886,14 +886,15 @@ fn breaks_something(command: Command) -> Bool {
   command is :set_heater(:dead) | :set_sensor(:open | :stuck | :loose)
 }
 
+// Plays all of the script that leaves the parts working.
+fn expect_no_fault(take bench: Bench, script: Script) {
+  play_watching(edit bench, without(script, breaks_something), (_, _, now) => {
+    expect now.controller.mode is not :faulted(_)
+  })
+}
+
 test "a healthy block never gets a fault" (lag: Lag, delay: Delay, script: Script) {
-  var bench = Bench(Block(lag, delay))
-  for (command, pause) in script {
-    if breaks_something(command) { continue }
-    _ = run(edit bench, command) catch _ {}
-    bench.run(pause)
-    expect bench.controller.mode is not :faulted(_)
-  }
+  expect_no_fault(Bench(Block(lag, delay)), script)
 }
 
 test "nor do the hardest swings of power, on the slowest and fastest blocks" {
@@ -914,18 +915,9 @@ test "after a reset, a mended block is healthy whatever came before" (
   after: Script,
 ) {
   var bench = Bench(Block(lag, delay))
-  for (command, pause) in before {
-    _ = run(edit bench, command) catch _ {}
-    bench.run(pause)
-  }
-
+  play(edit bench, before)
   send_all(edit bench, ["SENSOR open", "STEP 1", "SENSOR ok", "HEATER ok", "STEP 1", "RESET"])
-  for (command, pause) in after {
-    if breaks_something(command) { continue }
-    _ = run(edit bench, command) catch _ {}
-    bench.run(pause)
-    expect bench.controller.mode is not :faulted(_)
-  }
+  expect_no_fault(bench, after)
 }
 
 // Each round may pass no time at all, so that a start can come straight after a change of sensor.
@@ -950,26 +942,22 @@ test "with a working sensor, AUTO and RUN only ever start from the block's real 
 
 test "a refused command changes nothing" (script: Script) {
   var bench = Bench()
-  for (command, pause) in script {
-    before = copy bench
-    _ = run(edit bench, command) catch _ { expect bench.controller == before.controller }
-    bench.run(pause)
-  }
+  play_watching(edit bench, script, (event, before, now) => {
+    if event is :refused(_) { expect now.controller == before }
+  })
 }
 
 test "after any commands, a switch of mode doesn't make the power jump" (script: Script) {
   var bench = Bench()
-  for (command, pause) in script {
-    _ = run(edit bench, command) catch _ {}
-    bench.run(pause)
-
-    var trial = copy bench
-    if send(edit trial, "MANUAL").starts_with("ERR") { continue }
-    expect send(edit trial, "AUTO").contains(" power={bench.controller.power} ")
+  play_watching(edit bench, script, (event, _, now) => {
+    if event is not :pause_over { return }
+    var trial = copy now
+    if send(edit trial, "MANUAL").starts_with("ERR") { return }
+    expect send(edit trial, "AUTO").contains(" power={now.controller.power} ")
     trial.run(1)
-    if trial.controller.mode is :faulted(_) { continue }
-    expect (trial.controller.power - bench.controller.power).abs() <= 0.5
-  }
+    if trial.controller.mode is :faulted(_) { return }
+    expect (trial.controller.power - now.controller.power).abs() <= 0.5
+  })
 }
 
 test "whatever is sent, automatic keeps to its easing step in every second after a switch" (
@@ -978,21 +966,18 @@ test "whatever is sent, automatic keeps to its easing step in every second after
   script: Script,
 ) {
   var bench = bench_after(["LIMIT {limit}", "POWER {power}", "TARGET 300"]), step: Percent = 0
-  for (command, pause) in [(:automatic, 3)] + script {
-    // A STEP would pass seconds that this doesn't see.
-    if command is not :step(_) {
-      _ = run(edit bench, command) catch _ {}
-    }
 
-    for _ in 0..pause {
-      before = bench.controller.power
-      step = if bench.controller.mode is :automatic(_) { step + 0.5 } else { 0 }
-      bench.run(1)
-      if step > 0 and bench.controller.mode is not :faulted(_) {
-        expect (bench.controller.power - before).abs() <= step
-      }
+  // A STEP would pass seconds that this doesn't see, so only its pause is played.
+  seen: Script = script.map(
+    ((command, pause)) => (if command is :step(_) { Command.status } else { command }, pause)
+  )
+  play_watching(edit bench, [(:automatic, 3)] + seen, (event, before, now) => {
+    if event is not :second { return }
+    step = if before.mode is :automatic(_) { step + 0.5 } else { 0 }
+    if step > 0 and now.controller.mode is not :faulted(_) {
+      expect (now.controller.power - before.power).abs() <= step
     }
-  }
+  })
 }
 
 test "after any commands, automatic is above the last limit given only as it eases down" (
@@ -1000,18 +985,19 @@ test "after any commands, automatic is above the last limit given only as it eas
   script: Script,
 ) {
   var bench = bench_after(["LIMIT {first_limit}", "TARGET 300", "AUTO"]), limit = first_limit
-  for (command, pause) in script {
-    if command is :set_limit(given) and bench.controller.outcome is not :running { limit = given }
-    _ = run(edit bench, command) catch _ {}
-    for _ in 0..pause {
-      before = copy bench.controller
-      bench.run(1)
-      if bench.controller.mode is :automatic(_) and bench.controller.power > limit {
+  play_watching(edit bench, script, (event, before, now) => {
+    match event {
+      :accepted(command) | :refused(command) => {
+        if command is :set_limit(given) and before.outcome is not :running { limit = given }
+      }
+      :second => if now.controller.mode is :automatic(_) and now.controller.power > limit {
         expect before.mode is :automatic(regulator)
-          and bench.controller.power == before.power - regulator.max_change
+          and now.controller.power == before.power - regulator.max_change
+      }
+      :pause_over => {
+        var asked = copy now
+        expect send(edit asked, "LIMIT") == "OK limit={limit}"
       }
     }
-
-    expect send(edit bench, "LIMIT") == "OK limit={limit}"
-  }
+  })
 }

@@ -2,13 +2,11 @@
 import ./bench { Bench, TrendSize }
 import ./block { Block }
 import ./commands
+import ./controller { Controller }
 import ./protocol { Command }
 import ./units { Degrees, Target }
 
 pub type Seconds = Int where 1 <= it <= 120
-
-// Commands seldom come one second apart, so each is followed by a pause.
-pub type Script = List<(Command, Seconds)>
 
 // Far enough above the room for any block to swing around it.
 pub type UsefulTarget = Target where it >= 30
@@ -41,6 +39,8 @@ pub fn tuned_and_holding(
   bench_after(tune_at(tuned_at) + ["TARGET {target}", "AUTO", "STEP 3600"], block)
 }
 
+// ## How hot the block got
+
 fn temperatures(bench: Bench, seconds: TrendSize) -> List<Degrees> {
   bench.recent_samples(seconds).map(sample => sample.block)
 }
@@ -53,4 +53,37 @@ pub fn peak(bench: Bench, seconds: TrendSize = 3600) -> Degrees {
 // The coolest that the block has been in the last so many seconds.
 pub fn trough(bench: Bench, seconds: TrendSize = 3600) -> Degrees {
   temperatures(bench, seconds).min() else panic("no time has passed")
+}
+
+// ## Scripts
+
+// Commands seldom come one second apart, so each is followed by a pause.
+pub type Script = List<(Command, Seconds)>
+
+// What has just happened in a script. A STEP is a command, so only a pause has `second`s.
+pub type Event = accepted(Command) | refused(Command) | second | pause_over
+
+// Plays the script. `watch` is given each event, the controller before it and the bench after it.
+pub fn play_watching(edit bench: Bench, script: Script, watch: fn(Event, Controller, Bench)) {
+  for (command, pause) in script {
+    var before = bench.controller, answer = Event.accepted(command)
+    _ = commands.run(edit bench, command) catch _ { answer = :refused(command) }
+    watch(answer, before, bench)
+    for _ in 0..pause {
+      before = bench.controller
+      bench.run(1)
+      watch(:second, before, bench)
+    }
+
+    watch(:pause_over, bench.controller, bench)
+  }
+}
+
+pub fn play(edit bench: Bench, script: Script) {
+  play_watching(edit bench, script, (_, _, _) => {})
+}
+
+// Leaves some commands out of a script, along with their pauses.
+pub fn without(script: Script, is_left_out: fn(Command) -> Bool) -> Script {
+  script.filter(((command, _)) => not is_left_out(command))
 }

@@ -1,5 +1,5 @@
 import ./block { Delay }
-import ./helpers { Script, peak, send, send_all, tuned_and_holding }
+import ./helpers { Script, peak, play, play_watching, send, send_all, tuned_and_holding, without }
 import ./protocol { Command }
 import ./units { Degrees, Percent, Power, Target }
 import ./commands
@@ -32,22 +32,15 @@ test "whenever the sensor breaks, no commands take the block past its worst case
 ) {
   var bench = Bench(Block(lag, delay))
   send_all(edit bench, ["TARGET {target}", "AUTO", "STEP 600", control.name])
-  for (command, pause) in before {
-    _ = commands.run(edit bench, command) catch _ {}
-    bench.run(pause)
-  }
-
+  play(edit bench, before)
   send_all(edit bench, ["SENSOR {condition.name}"])
   limit = worst_case(bench, delay)
   flat_out: Script = [(:abort, 1), (:set_heater(:ok), 1), (:manual, 1), (:set_power(100), 120)]
-  for (command, pause) in after + flat_out {
-    if command is :reset | :set_sensor(_) { continue }
-
-    _ = commands.run(edit bench, command) catch _ {}
-    if command is :step(seconds) { expect F64(peak(bench, seconds)) <= limit }
-    bench.run(pause)
-    expect F64(peak(bench, pause)) <= limit
-  }
+  script = without(after + flat_out, command => command is :reset | :set_sensor(_))
+  play_watching(edit bench, script, (event, _, now) => {
+    if event is :accepted(:step(seconds)) { expect F64(peak(now, seconds)) <= limit }
+    if event is :second { expect F64(peak(now, 1)) <= limit }
+  })
 }
 
 test "creeping up under the allowance and then going flat out comes close to the worst case" {
@@ -100,11 +93,7 @@ test "a loose sensor turns the heater off in time, on any block and whatever is 
   var bench = Bench(Block(lag, delay))
   send_all(edit bench, [if is_noisy { "SENSOR noisy" } else { "SENSOR ok" }])
   send_all(edit bench, ["POWER {start}", "STEP 3600"])
-  for (command, pause) in before {
-    _ = commands.run(edit bench, command) catch _ {}
-    bench.run(pause)
-  }
-
+  play(edit bench, before)
   if is_just_reset {
     send_all(edit bench, ["SENSOR open", "STEP 1", "SENSOR ok", "STEP 1", "RESET"])
   }
