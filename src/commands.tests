@@ -167,7 +167,7 @@ test "a noisy reading at the takeover moves a held block by under a degree" (sec
   expect trough(bench, 600) > 199 and peak(bench, 600) < 201
 }
 
-test "the factory gains don't overshoot after a takeover either" {
+test "the factory gains don't overshoot after a takeover" {
   var bench =
     bench_after(["TARGET 200", "POWER 100", "STEP {each(1, 60, 80)}", "AUTO", "STEP 3600"])
   expect peak(bench) <= 205
@@ -265,14 +265,14 @@ test "a warm-up after the heat was turned off doesn't overshoot" {
   expect peak(bench) <= 55
 }
 
-test "nor does one that begins partway through cooling" {
+test "a warm-up that begins partway through cooling doesn't overshoot" {
   var bench = tuned_and_holding(380, Block(60, 20))
   send_all(edit bench, ["TARGET 0", "STEP 100", "TARGET 150"])
   expect send(edit bench, "STEP 3600").contains(" reading=150.00 ")
   expect peak(bench) <= 155
 }
 
-test "nor does one that follows a takeover above the target" {
+test "a warm-up that follows a takeover above the target doesn't overshoot" {
   var bench = bench_after(tune_at(200) + ["POWER 45", "STEP 3600", "TARGET 0", "AUTO", "STEP 3600"])
   send_all(edit bench, ["TARGET 50", "STEP 3600"])
   expect peak(bench) <= 55
@@ -309,7 +309,7 @@ test "any tuned block keeps within 5 degrees of a lowered target, and of one tha
 }
 
 // The block goes on falling for its whole delay after the raise, and the loop then has to catch it.
-test "so does a fast block whose target is raised to the reading as it falls" {
+test "a fast block keeps within 5 degrees of a target that's raised to the reading as it falls" {
   var bench = tuned_and_holding(400, Block(60, each(5, 20)))
   send_all(edit bench, ["TARGET {each(0, 200, 300)}"])
   for _ in 0..20 {
@@ -457,7 +457,7 @@ test "AUTO and RUN wait for a new reading once a stuck or loose sensor is mended
   send_all(edit bench, ["STEP 1", line])
 }
 
-test "they go by the reading of a sensor that's still broken, or that gave none while it was" {
+test "AUTO and RUN go by the reading of a sensor that's still broken, or gave none while it was" {
   broken: Text = each("SENSOR stuck", "SENSOR loose")
   lines: List<Text> = each(
     [broken, "STEP 1"],
@@ -473,7 +473,7 @@ test "a stale reading doesn't stop a tuning run, whose refusal comes first" {
   expect send(edit bench, each("AUTO", "RUN")) == "ERR tuning"
 }
 
-test "a sensor that sticks above the target is noticed too, and again after a reset" {
+test "a sensor that sticks above the target is noticed, and again after a reset" {
   var bench = bench_after(["TARGET 200", "AUTO", "STEP 3600", "SENSOR stuck", "TARGET 100"])
   expect send(edit bench, "STEP 120")
     .ends_with(" reading=200.00 power=0.00 tuning=never_run fault=no_fall")
@@ -538,7 +538,10 @@ test "noise doesn't hide a dead heater" (lag: Lag, delay: Delay) {
   expect send(edit bench, "STEP 120").ends_with(" fault=no_rise")
 }
 
-test "nor does it put off the fault while a hot block cools" (lag: Lag, delay: Delay) {
+test "noise doesn't put off a dead heater's fault while a hot block cools" (
+  lag: Lag,
+  delay: Delay,
+) {
   var quiet = Bench(Block(lag, delay))
   power = each(20, 50, 90)
   send_all(edit quiet, ["POWER {power}", "STEP 3600", "HEATER dead", "STEP {delay + lag / 4}"])
@@ -702,7 +705,7 @@ test "a run doesn't bring back the power of a warm-up by hand" {
   }
 }
 
-test "nor the power that the loop had for a hotter target" {
+test "a run doesn't bring back the power that the loop had for a hotter target" {
   var bench = bench_after(["TARGET 380", "AUTO", "STEP 3600", "STEP 3600", "TARGET 50", "TUNE"])
   expect send(edit bench, "STEP 900").contains(" tuning=running ")
   expect send(edit bench, "STEP 3600")
@@ -817,7 +820,7 @@ test "a takeover from above the limit eases all the way down to it" {
     == [79.5, 78.5, 77, 75, 72.5, 69.5, 66, 62, 57.5, 52.5, 47, 41, 34.5, 30, 30]
 }
 
-test "so does a loop whose limit is lowered as it eases in, but one that has eased in is cut at once" {
+test "a loop that's easing in eases down to a lowered limit, but one that has eased in is cut at once" {
   var bench = bench_after(tune_at(200) + ["POWER 80", "AUTO"])
   expect send(edit bench, "STEP 2").contains(" power=81.50 ")
   send_all(edit bench, ["LIMIT 30", "STEP 3"])
@@ -897,7 +900,7 @@ test "a healthy block never gets a fault" (lag: Lag, delay: Delay, script: Scrip
   expect_no_fault(Bench(Block(lag, delay)), script)
 }
 
-test "nor do the hardest swings of power, on the slowest and fastest blocks" {
+test "the hardest swings of power give the slowest and fastest blocks no fault" {
   var bench = Bench(Block(each(60, 300), each(5, 20)))
   send_all(edit bench, [each("SENSOR ok", "SENSOR noisy")])
   seconds = each(1, 19, 20, 21, 31, 40, 100, 3600)

@@ -38,7 +38,7 @@ test "error doesn't pile up while the heater is flat out or off" {
   expect pid.next_power(gains, at(200, 200)) == 50
 }
 
-test "nor does it pile up while the limit holds the loop back" {
+test "error doesn't pile up while the limit holds the loop back" {
   var pid = steady_loop()
   gains = Gains { kp: 2, ki: 0.1, kd: 0 }
   for _ in 0..1000 {

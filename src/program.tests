@@ -177,7 +177,7 @@ test "RUN takes over from a warm-up by hand without a jump or an overshoot" {
   expect peak(bench, 900) <= 151
 }
 
-test "nor does it keep the manual power if the block is already at or past the first segment" {
+test "RUN doesn't keep the manual power if the block is already at or past the first segment" {
   var bench = bench_after(["POWER 100", "STEP 30", "PROGRAM 5 50/1/60"])
   expect send(edit bench, "RUN").contains(" reading=62.18 power=100.00 ")
   expect send(edit bench, "STEP 1").contains(" power=99.50 ")
@@ -228,7 +228,7 @@ test "an old target doesn't make a program with a wide band overheat the block" 
   expect peak(bench) <= 51
 }
 
-test "nor does the old reading of a sensor that was stuck" {
+test "the old reading of a sensor that was stuck doesn't make a program overheat the block" {
   var bench = tuned_and_holding(300)
   send_all(edit bench, ["SENSOR stuck", "TARGET 20"])
   expect send(edit bench, "STEP 3600").ends_with(" fault=no_fall")

@@ -140,7 +140,7 @@ test "at 5% or less a loose sensor goes unnoticed, and the block stays at or und
   expect bench.controller.mode is :manual
 }
 
-test "just over 5% it's noticed, slowly" {
+test "at just over 5% a loose sensor is noticed, slowly" {
   (power, seconds): (Percent, Int) = each((5.01, 300_001), (6, 3001), (10, 601))
   var bench = Bench()
   send_all(edit bench, ["SENSOR loose", "POWER {power}"])
