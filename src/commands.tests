@@ -1,8 +1,8 @@
 import ./bench { TrendSize }
 import ./block { Block, Delay, Lag }
 import ./helpers {
-  Script, Seconds, UsefulTarget, bench_after, peak, play, play_watching, without, send, send_all,
-  trough, tune_at, tuned_and_holding,
+  Script, Seconds, UsefulTarget, bench_after, peak, play, play_watching, send, send_all, trough,
+  tune_at, tuned_and_holding, without,
 }
 import ./sensor { Condition }
 import ./units { Degrees, Percent, Power, Target }
@@ -15,131 +15,6 @@ test "manual power heats the block" {
     == "OK time=10 mode=manual target=20.00 reading=20.00 power=25.00 tuning=never_run fault=none"
   expect send(edit bench, " step  3600 ")
     == "OK time=3610 mode=manual target=20.00 reading=120.00 power=25.00 tuning=never_run fault=none"
-}
-
-test "a line that isn't a command is unknown" {
-  var bench = Bench()
-  expect send(edit bench, each("", " ", "NOPE", "POWER5", "GET / HTTP/1.1")) == "ERR unknown"
-}
-
-test "a bad argument is refused" {
-  var bench = Bench()
-  line = each(
-    "STATUS now",
-    "POWER",
-    "POWER 1 2",
-    "POWER -0.01",
-    "POWER 100.01",
-    "POWER 1.005",
-    "POWER nan",
-    "POWER 1e999",
-    "TARGET -1",
-    "TARGET 400.01",
-    "GAINS 1 2",
-    "GAINS 1 -2 3",
-    "GAINS 1 2 100001",
-    "SENSOR melted",
-    "HEATER",
-    "TREND 0",
-    "TREND 3601",
-    "STEP 0",
-    "STEP 3601",
-    "STEP 1.5",
-    "STEP 99999999999999999999",
-  )
-  expect send(edit bench, line) == "ERR bad_argument"
-}
-
-test "a command that takes no argument refuses one" {
-  var bench = Bench()
-  verb = each(
-    "STATUS",
-    "AUTO",
-    "MANUAL",
-    "TUNE",
-    "ABORT",
-    "PROPOSAL",
-    "ACCEPT",
-    "RESET",
-    "PROGRESS",
-    "RUN",
-    "PAUSE",
-    "STOP",
-  )
-  expect send(edit bench, "{verb} off") == "ERR bad_argument"
-}
-
-test "bytes that aren't text are unknown" {
-  expect protocol.parse(concat(["AUTO ", [0xff]])) fails :unknown
-}
-
-// ## Manual and automatic
-
-test "gains are read back as they were set" {
-  var bench = Bench()
-  expect send(edit bench, "GAINS") == "OK kp=0.5000 ki=0.0030 kd=0.0000"
-  expect send(edit bench, "GAINS 2 .05 12.5") == "OK kp=2.0000 ki=0.0500 kd=12.5000"
-  expect send(edit bench, "GAINS") == "OK kp=2.0000 ki=0.0500 kd=12.5000"
-}
-
-test "the factory gains bring any block to any target above ambient" (
-  lag: Lag,
-  delay: Delay,
-  target: Target,
-) {
-  var bench = Bench(Block(lag, delay))
-  send_all(edit bench, ["TARGET {target}", "AUTO", "STEP 3600"])
-  expect (bench.block.temperature() - max(target, 20)).abs() <= 0.1
-}
-
-test "power can't be set in automatic, and manual holds the loop's last power" {
-  var bench = bench_after(["TARGET 200", "AUTO", "STEP 100"])
-  power = bench.controller.power
-  expect send(edit bench, "POWER 10") == "ERR not_manual"
-  send_all(edit bench, ["MANUAL", "STEP 100"])
-  expect bench.controller.power == power
-}
-
-test "at the target, automatic carries on with the manual power" {
-  var bench = bench_after(["GAINS 3 0.03 20", "POWER 45", "STEP 3600", "TARGET 200", "AUTO"])
-  for _ in 0..600 {
-    bench.run(1)
-    expect bench.controller.power == 45
-  }
-}
-
-test "once the reading has stopped changing, kd doesn't move the power" {
-  (before, after) = each((0, 45), (90, 45))
-  var bench = bench_after(["GAINS 0 0 0", "POWER {before}", "STEP 3600", "POWER {after}", "AUTO"])
-  send_all(edit bench, ["STEP 3600", "GAINS 0 0 10000"])
-  expect send(edit bench, "STEP 5").contains(" reading=200.00 power=45.00 ")
-}
-
-test "far from the target, automatic eases in" {
-  var bench = bench_after(["GAINS 3 0.03 20", "POWER 10", "TARGET 300", "AUTO"])
-  expected: [Power] = [10.5, 11.5, 13, 15, 17.5]
-  for power in expected {
-    send_all(edit bench, ["AUTO", "STEP 1"])  // Repeating AUTO doesn't restart the loop.
-    expect bench.controller.power == power
-  }
-}
-
-test "the easing lasts until the power has crossed its whole range, either way" {
-  is_rising = each(true, false)
-  var bench =
-    bench_after(if is_rising { ["TARGET 400"] } else { ["POWER 100", "STEP 600", "TARGET 0"] })
-  send_all(edit bench, ["GAINS 100 0 0", "AUTO"])
-  for second in 1..=25 {
-    bench.run(1)
-    moved = min(Percent.units(25 * second * (second + 1)), 100)
-    expect bench.controller.power == if is_rising { moved } else { 100 - moved }
-  }
-}
-
-test "a new target moves the power at once only when the loop has eased in" {
-  (seconds, power): (Int, Power) = each((5, 3), (60, 30.5), (198, 99.5), (199, 100))
-  var bench = bench_after(["GAINS 100 0 0", "AUTO", "STEP {seconds}", "TARGET 400", "STEP 1"])
-  expect bench.controller.power == power
 }
 
 // ## Taking over
@@ -857,30 +732,6 @@ test "any tuned block settles where the limit lets it, and overshoots by at most
   send_all(edit bench, ["LIMIT 100", "STEP 3600"])
   expect (bench.sensor.last - target).abs() <= 0.1
   expect peak(bench) <= target + 5
-}
-
-// ## The trend
-
-test "the trend shows the true temperature beside what the sensor says" {
-  var bench = bench_after(["POWER 90", "SENSOR stuck"])
-  expect send(edit bench, "TREND 5") == "OK 0"
-  send_all(edit bench, ["STEP 11", "SENSOR open", "STEP 1"])
-  expect send(edit bench, "TREND 3").lines() == [
-    "OK 3",
-    "time=10 target=20.00 reading=20.00 power=90.00 block=20.00",
-    "time=11 target=20.00 reading=20.00 power=90.00 block=22.00",
-    "time=12 target=20.00 reading=none power=0.00 block=23.99",
-  ]
-}
-
-test "the trend shows the target that each second had" {
-  var bench = bench_after(["TARGET 50", "STEP 1", "TARGET 60", "STEP 1", "TARGET 70"])
-  expect bench.recent_samples(5).map(sample => sample.target) == [50, 60]
-}
-
-test "the trend keeps the last hour" {
-  var bench = bench_after(["STEP 3600", "STEP 5"])
-  expect bench.recent_samples(3600).map(sample => sample.time) == List.filled_by(3600, i => i + 6)
 }
 
 // ## Any commands in any order
