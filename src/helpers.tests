@@ -39,6 +39,11 @@ pub fn tuned_and_holding(
   bench_after(tune_at(tuned_at) + ["TARGET {target}", "AUTO", "STEP 3600"], block)
 }
 
+// Steps to the second in which the tuning run ends.
+pub fn finish_run(edit bench: Bench) {
+  while bench.controller.outcome is :running { bench.run(1) }
+}
+
 // ## How hot the block got
 
 fn temperatures(bench: Bench, seconds: TrendSize) -> List<Degrees> {
