@@ -1,3 +1,4 @@
+// These tests mostly send generated commands, in any order, to check what holds for all of them.
 import ./block { Block, Delay, Lag }
 import ./helpers { Script, Seconds, bench_after, play, play_watching, send, send_all, without }
 import ./sensor { Condition }

@@ -28,6 +28,16 @@ test "a warm-up that follows a takeover above the target doesn't overshoot" {
   expect peak(bench) <= 55
 }
 
+test "a warm-up after a program has lowered the target doesn't overshoot" {
+  var bench = tuned_and_holding(200, Block(60, 20))
+  send_all(edit bench, ["PROGRAM 400 20/600/100", "RUN"])
+  expect send(edit bench, "STEP 118").contains(" target=20.00 reading=57.75 power=0.00 ")
+  expect send(edit bench, "PROGRESS").starts_with("OK program=done ")
+  send_all(edit bench, ["TARGET 150"])
+  expect send(edit bench, "STEP 3600").contains(" reading=150.00 ")
+  expect peak(bench) <= 150
+}
+
 // Raises the target to this far above the reading, or above the target if that's higher.
 fn expect_gentle_raise(take bench: Bench, margin: Degrees) {
   raised = min(max(bench.sensor.last, bench.controller.target) + margin, 400)

@@ -24,6 +24,14 @@ test "a broken wire turns the heater off until it's mended and the fault is rese
   expect (bench.block.temperature() - 200).abs() <= 0.1
 }
 
+test "an open sensor that sticks gives its last reading again, and RESET waits for that" {
+  var bench = bench_after(["POWER 45", "STEP 3600", "SENSOR open", "STEP 60", "SENSOR stuck"])
+  expect send(edit bench, "RESET") == "ERR sensor_open"
+  send_all(edit bench, ["STEP 1"])
+  expect send(edit bench, "TREND 1").ends_with(" reading=200.00 power=0.00 block=156.24")
+  expect send(edit bench, "RESET").contains(" mode=manual ")
+}
+
 // Every command but RESET.
 const other_commands: List<Text> = [
   "STATUS",
@@ -167,6 +175,15 @@ test "a sensor that sticks above the target is noticed, and again after a reset"
   // The reading leaps down when the sensor is mended, and that mustn't count against it.
   send_all(edit bench, ["SENSOR ok", "RESET", "STEP 1", "AUTO"])
   expect send(edit bench, "STEP 3600").ends_with(" fault=none")
+}
+
+test "a sensor that sticks at full power's temperature isn't noticed until the power is lowered" {
+  var bench = bench_after(["POWER 100", "STEP 3600", "SENSOR stuck"])
+  expect send(edit bench, "STEP 3600")
+    .ends_with(" reading=420.00 power=100.00 tuning=never_run fault=none")
+  send_all(edit bench, ["POWER 0"])
+  expect send(edit bench, "STEP 31").ends_with(" fault=none")
+  expect send(edit bench, "STEP 1").ends_with(" fault=no_fall")
 }
 
 test "a heater that's mended in time gets no fault while the block climbs back" {

@@ -61,6 +61,33 @@ test "a connection is closed after an hour of silence, and not before" with scen
   })
 }
 
+test "a line that's unfinished after 30 seconds closes its connection, and isn't run"
+    with scenarios {
+  with_server(["--speed", "0"], () => {
+    early = write_bytes("a", "POWER 100", 29s)
+    expect early.bytes().is_empty() and not early.is_closed()
+    late = write_bytes("a", "", 2s)
+    expect late.bytes().is_empty() and late.is_closed()
+    expect send("b", "STATUS\n").contains(" power=0.00 ")
+  })
+}
+
+test "a flag that's out of range or missing is named, and the exit code is 2" with scenarios {
+  (arguments, flag) = each(
+    ("--listen 127.0.0.1:8090 --lag 59", "--lag"),
+    ("--listen 127.0.0.1:8090 --lag 301", "--lag"),
+    ("--listen 127.0.0.1:8090 --delay 4", "--delay"),
+    ("--listen 127.0.0.1:8090 --delay 21", "--delay"),
+    ("--listen 127.0.0.1:8090 --speed 1001", "--speed"),
+    ("--speed 0", "--listen"),
+  )
+  scenarios.run(main, autostart: false, () => {
+    ended = scenarios.run_command(arguments)
+    expect ended.exit_code == 2
+    expect ended.stderr.contains(flag)
+  })
+}
+
 test "with no flags, it's the README's block and it runs in real time" with scenarios {
   with_server([], () => {
     before = time_in(send("a", "TARGET 200\nTUNE\n"))

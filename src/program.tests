@@ -123,6 +123,12 @@ test "a segment with nothing to do takes one second" {
   expect progress(edit bench) == "OK program=running segment=2 soaked=0 waited=0"
 }
 
+test "a segment with no soak ends as its target arrives, however far off the reading is" {
+  var bench = bench_after(["LIMIT 0", "PROGRAM 5 30/600/0", "RUN"])
+  expect send(edit bench, "STEP 1").contains(" target=30.00 reading=20.00 ")
+  expect progress(edit bench) == "OK program=done segment=1 soaked=0 waited=0"
+}
+
 test "RUN starts a ready or done program from the reading, whatever the band" {
   lines: List<Text> = each([], ["RUN", "STOP"], ["RUN", "STEP 1"])
   var bench =
@@ -354,6 +360,13 @@ test "resuming drops the part of a hundredth that the old ramp had built up" {
   var bench = bench_after(["PROGRAM 5 30/0.01/0", "RUN", "STEP 59", "PAUSE", "RUN"])
   expect send(edit bench, "STEP 59").contains(" target=20.00 ")
   expect send(edit bench, "STEP 1").contains(" target=20.01 ")
+}
+
+test "a RUN that's refused for a stale reading leaves a running program going" {
+  var bench = bench_after(["PROGRAM 5 20/1/600", "RUN", "SENSOR stuck", "STEP 10", "SENSOR ok"])
+  expect send(edit bench, "RUN") == "ERR stale_reading"
+  send_all(edit bench, ["STEP 1"])
+  expect progress(edit bench) == "OK program=running segment=1 soaked=11 waited=0"
 }
 
 test "other commands work as ever while a program runs" {

@@ -136,6 +136,16 @@ test "a run doesn't bring back the power that the loop had for a hotter target" 
   expect peak(bench) <= 75
 }
 
+test "a run that begins just after a takeover above the target gives back what holds the reading" {
+  var bench = bench_after(["POWER 100", "STEP 30", "TARGET 50", "AUTO", "TARGET 400", "TUNE"])
+  expect send(edit bench, "ABORT").contains(" mode=auto target=400.00 reading=62.18 power=10.54 ")
+
+  // That may be more than the manual power was.
+  bench = bench_after(["POWER 45", "STEP 3600", "POWER 10", "TARGET 100", "AUTO"])
+  send_all(edit bench, ["TARGET 400", "TUNE"])
+  expect send(edit bench, "ABORT").contains(" power=45.00 ")
+}
+
 test "a block that was holding its target doesn't sag after a run" {
   var bench = bench_after(["TARGET 200", "AUTO", "STEP 3600", "TUNE"])
   finish_run(edit bench)
