@@ -100,14 +100,14 @@ pub type Controller {
   claim every pub method {
     if old @mode is :tuning(_, _) and @mode is not :tuning(_, _) {
       holds_at_most(@power, @target)
-        and if @mode is :automatic(started) { holds_at_most(started.resting_power(), @target) }
+        and if @mode is :automatic(started) { holds_at_most(started.accumulated_power(), @target) }
     }
   }
 
   // Nor does any way from manual to automatic store more than holds the reading, unless ki is 0.
   claim every pub method {
     if old @mode is :manual and @mode is :automatic(started) and @gains.ki > 0 {
-      @reading is some(seen) and holds_at_most(started.resting_power(), seen)
+      @reading is some(seen) and holds_at_most(started.accumulated_power(), seen)
     }
   }
 
@@ -121,7 +121,7 @@ pub type Controller {
         :manual => not resume.is_automatic and @power.units == lower
         :automatic(started) => resume.is_automatic
           and @power.units == min(lower, @limit.units)
-          and started == Loop(Percent.units(lower), @target)
+          and started == Loop(Percent.units(lower), cools_below: @target)
         :faulted(_) => @outcome is :faulted
       }
     }
@@ -207,7 +207,7 @@ pub fn Controller.start_tuning(edit self) {
   claim if succeeds {
     @mode is :tuning(_, saved)
       and if old @mode is :automatic(running) {
-        saved.is_automatic and saved.power == running.resting_power()
+        saved.is_automatic and saved.power == running.accumulated_power()
       } else {
         not saved.is_automatic and saved.power == old @power
       }
@@ -218,7 +218,7 @@ pub fn Controller.start_tuning(edit self) {
   reading = @reading else panic("with no reading there's a fault")
   resume = match @mode {
     // The loop's own power may be far from what the block needs once it has reached the target.
-    :automatic(regulator) => Resume { is_automatic: true, power: regulator.resting_power() }
+    :automatic(regulator) => Resume { is_automatic: true, power: regulator.accumulated_power() }
     else => Resume { is_automatic: false, power: @power }
   }
 
@@ -243,7 +243,7 @@ fn Controller.end_tuning(edit self, outcome: Outcome, resume: Resume) {
   power = min(resume.power, block.heater_power_for(@target))
   @outcome = outcome
   @power = if resume.is_automatic { min(power, @limit) } else { power }
-  @mode = if resume.is_automatic { :automatic(Loop(power, @target)) } else { :manual }
+  @mode = if resume.is_automatic { :automatic(Loop(power, cools_below: @target)) } else { :manual }
 }
 
 pub fn Controller.accept_proposal(edit self) {

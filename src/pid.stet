@@ -14,7 +14,8 @@ pub data Gains {
 // Sluggish, but stable on every block that the flags allow.
 pub const factory_gains = Gains { kp: 0.5, ki: 0.003, kd: 0 }
 
-// A new loop may move the power this far in its first second, twice as far in its next, and so on.
+// A new loop may move the power this far in its first second, and each second adds as much again
+// to that step. So the steps are 0.5 points, 1, 1.5 and so on.
 const easing: Power = 0.5
 
 // The terms are in millionths of a percent, which is a gain's unit times a reading's.
@@ -32,18 +33,18 @@ const cooling_seconds = 40
 type CoolingLeft = Int where 0 <= it <= cooling_seconds
 
 pub type Loop {
-  accumulated: Int,               // the integral term
-  last_target: Reading,           // or the reading that it took over at
-  cooling_left: CoolingLeft = 0,  // A lowered target starts this count.
+  accumulated: Int,      // the integral term, which `accumulated_power` gives as a power
+  cools_below: Reading,  // A target that's lower than this starts the cooling.
+  cooling_left: CoolingLeft = 0,
   slope: Slope = 0,
   pub readonly max_change: Power = easing,  // how far the power may move in the next second
 } where 0 <= accumulated <= full_power_term
 
-// Starts as if the loop itself had arrived at this power and target, so it carries on from there.
-pub fn Loop.new(power: Power, target: Reading) -> Loop {
-  claim result.resting_power() == power and result.max_change == 0.5
+// Starts as if the loop itself had arrived at this power, so it carries on from there.
+pub fn Loop.new(power: Power, cools_below: Reading) -> Loop {
+  claim result.accumulated_power() == power and result.max_change == 0.5
 
-  Loop { accumulated: power.units * term_per_unit, last_target: target }
+  Loop { accumulated: power.units * term_per_unit, cools_below }
 }
 
 // Starts from a manual power. No more than holds the reading counts as accumulated, whichever way
@@ -53,7 +54,7 @@ pub fn Loop.taking_over(gains: Gains, target: Target, reading: Reading, power: P
 
   // **No overshoot.** Above the target it starts with just the power that holds the reading.
   // Otherwise it starts with that or the manual power, whichever is lower.
-  spec resting = result.resting_power().units
+  spec resting = result.accumulated_power().units
   spec holds_reading = (reading.units.clamp(2000, 42_000) - 2000) / 4
   claim if gains.ki > 0 and reading > target { resting == holds_reading }
   claim if gains.ki > 0 and reading <= target { resting == min(holds_reading, power.units) }
@@ -66,11 +67,13 @@ pub fn Loop.taking_over(gains: Gains, target: Target, reading: Reading, power: P
     kept = if reading > target { holding } else { min(power, holding) }
   }
 
-  Loop(kept, reading)
+  // The block has to cool to any target that's below this reading, just as if that target had been
+  // lowered. So a takeover above the target starts the cooling, in the loop's first second.
+  Loop(kept, cools_below: reading)
 }
 
 // The power that the loop would ask for if there were no error.
-pub fn Loop.resting_power(self) -> Power {
+pub fn Loop.accumulated_power(self) -> Power {
   claim result.units == @accumulated / 10_000
 
   Percent.units(@accumulated / term_per_unit)
@@ -85,19 +88,20 @@ pub data Input {
   limit: Power,
 }
 
-fn Loop.follow_target(edit self, input: Input) {
-  if input.target < @last_target {
+// Starts the cooling again if the target has been lowered, or else counts a second of it.
+fn Loop.count_cooling(edit self, input: Input) {
+  if input.target < @cools_below {
     @cooling_left = cooling_seconds
   } else if @cooling_left > 0 and input.reading <= input.target {
     @cooling_left -= 1
   }
 
-  @last_target = input.target
+  @cools_below = input.target
 }
 
 // No more is stored than the limit lets out. While the block cools, no more is stored than holds
 // it, or what was right for a hotter block would come out as overshoot in the next warm-up.
-fn Loop.max_resting_power(self, gains: Gains, input: Input) -> Power {
+fn Loop.max_accumulated_power(self, gains: Gains, input: Input) -> Power {
   if gains.ki == 0 { return 100 }  // Nothing would build it up again.
   if @cooling_left == 0 { return input.limit }
   min(input.limit, block.heater_power_for(input.reading))
@@ -110,14 +114,14 @@ pub fn Loop.next_power(edit self, gains: Gains, input: Input) -> Power {
 
   // **The limit.** The power is above it only as it comes down by the whole step.
   claim result <= input.limit or result == input.power - old @max_change
-  claim if gains.ki > 0 { @resting_power() <= input.limit }
+  claim if gains.ki > 0 { @accumulated_power() <= input.limit }
 
   // **No old power.** From when the target is lowered until the reading has come down to it, the
   // loop stores no more than holds the reading.
-  claim @last_target == input.target
-  claim if input.target < old @last_target
+  claim @cools_below == input.target
+  claim if input.target < old @cools_below
       or (old @cooling_left > 0 and input.reading > input.target) {
-    @cooling_left > 0 and (gains.ki == 0 or holds_at_most(@resting_power(), input.reading))
+    @cooling_left > 0 and (gains.ki == 0 or holds_at_most(@accumulated_power(), input.reading))
   }
 
   // The slope gets at least a quarter nearer to the reading's rate, so a still reading has none in
@@ -131,8 +135,8 @@ pub fn Loop.next_power(edit self, gains: Gains, input: Input) -> Power {
   // It's what is left of the gap that's rounded down, so the gap closes altogether.
   @slope = rise + (@slope - rise) * (slope_smoothing - 1) / slope_smoothing
 
-  @follow_target(input)
-  max_accumulated = @max_resting_power(gains, input).units * term_per_unit
+  @count_cooling(input)
+  max_accumulated = @max_accumulated_power(gains, input).units * term_per_unit
   @accumulated = min(@accumulated, max_accumulated)
 
   error = (input.target - input.reading).units

@@ -45,14 +45,14 @@ test "error doesn't pile up while the limit holds the loop back" {
     expect pid.next_power(gains, Input { ..at(190, 190), limit: 60 }) == 60
   }
 
-  expect pid.resting_power() == 50
+  expect pid.accumulated_power() == 50
 }
 
 test "the accumulated power stops at the limit, or is cut to it" {
   var pid = steady_loop()
   limit: Power = each(30, 60)
   _ = pid.next_power(Gains { kp: 0.1, ki: 100, kd: 0 }, Input { ..at(190, 190), limit })
-  expect pid.resting_power() == limit
+  expect pid.accumulated_power() == limit
 }
 
 test "the accumulated power can go all the way to either end" {
@@ -62,7 +62,7 @@ test "the accumulated power can go all the way to either end" {
     _ = pid.next_power(Gains { kp: 0, ki: 0.1, kd: 0 }, at(reading, reading))
   }
 
-  expect pid.resting_power() == end
+  expect pid.accumulated_power() == end
 }
 
 test "after a lowered target, no more is stored than holds the reading, until 40 seconds at it" {
@@ -70,15 +70,15 @@ test "after a lowered target, no more is stored than holds the reading, until 40
   gains = Gains { kp: 0, ki: 0.1, kd: 0 }
   _ = pid.next_power(Gains { ..gains, kp: 9 }, Input { ..at(100, 100), target: 0 })
   for _ in 0..40 {
-    expect pid.resting_power() == 20
+    expect pid.accumulated_power() == 20
     _ = pid.next_power(gains, Input { ..at(100, 100), target: 110 })
   }
 
-  expect pid.resting_power() == 21
+  expect pid.accumulated_power() == 21
 }
 
 test "with no ki, a lowered target leaves the accumulated power alone" {
   var pid = steady_loop()
   _ = pid.next_power(Gains { kp: 1, ki: 0, kd: 0 }, Input { ..at(100, 100), target: 0 })
-  expect pid.resting_power() == 50
+  expect pid.accumulated_power() == 50
 }
