@@ -79,6 +79,8 @@ pub fn Loop.accumulated_power(self) -> Power {
   Percent.units(@accumulated / term_per_unit)
 }
 
+// ## Each second
+
 // What the loop is told each second.
 pub data Input {
   target: Target,
@@ -88,24 +90,8 @@ pub data Input {
   limit: Power,
 }
 
-// Starts the cooling again if the target has been lowered, or else counts a second of it.
-fn Loop.count_cooling(edit self, input: Input) {
-  if input.target < @cools_below {
-    @cooling_left = cooling_seconds
-  } else if @cooling_left > 0 and input.reading <= input.target {
-    @cooling_left -= 1
-  }
-
-  @cools_below = input.target
-}
-
-// No more is stored than the limit lets out. While the block cools, no more is stored than holds
-// it, or what was right for a hotter block would come out as overshoot in the next warm-up.
-fn Loop.max_accumulated_power(self, gains: Gains, input: Input) -> Power {
-  if gains.ki == 0 { return 100 }  // Nothing would build it up again.
-  if @cooling_left == 0 { return input.limit }
-  min(input.limit, block.heater_power_for(input.reading))
-}
+// In hundredths of a degree. It's positive while the block is too cold.
+fn Input.error(self) -> Int { (@target - @reading).units }
 
 pub fn Loop.next_power(edit self, gains: Gains, input: Input) -> Power {
   // **No jump.** Every move is eased, even one down to the limit.
@@ -129,31 +115,65 @@ pub fn Loop.next_power(edit self, gains: Gains, input: Input) -> Power {
   spec rate = 100 * (input.reading - input.last_reading).units
   claim 4 * (@slope - rate).abs() <= 3 * (old @slope - rate).abs()
 
-  // The slope is the reading's and not the error's, so a new target gives it no kick.
-  rise = (input.reading - input.last_reading).units * slope_per_unit
-
-  // It's what is left of the gap that's rounded down, so the gap closes altogether.
-  @slope = rise + (@slope - rise) * (slope_smoothing - 1) / slope_smoothing
-
+  @smooth_slope(input)
   @count_cooling(input)
   max_accumulated = @max_accumulated_power(gains, input).units * term_per_unit
   @accumulated = min(@accumulated, max_accumulated)
 
-  error = (input.target - input.reading).units
-  present = gains.kp.units * error
-  changing = -gains.kd.units * @slope / slope_per_unit
-  demand = Percent.units((present + @accumulated + changing) / term_per_unit)
-
   // The power mustn't jump, so the easing outranks the limit.
-  lowest = max(input.power - @max_change, 0)
-  power = min(demand, input.limit).clamp(lowest, min(input.power + @max_change, 100))
+  demand = @demand(gains, input)
+  power = @ease(input.power, toward: min(demand, input.limit))
 
-  // Error that the heater can't act on mustn't pile up, or it would come out later as overshoot.
-  is_held_back = if error > 0 { power < demand } else { power > demand }
-  if not is_held_back {
-    @accumulated = (@accumulated + gains.ki.units * error).clamp(0, max_accumulated)
+  if not is_held_back(input.error(), demand, power) {
+    @accumulated = (@accumulated + gains.ki.units * input.error()).clamp(0, max_accumulated)
   }
 
-  @max_change = min(@max_change + easing, 100)
   power
+}
+
+// The slope is the reading's and not the error's, so a new target gives it no kick.
+fn Loop.smooth_slope(edit self, input: Input) {
+  rise = (input.reading - input.last_reading).units * slope_per_unit
+
+  // It's what is left of the gap that's rounded down, so the gap closes altogether.
+  @slope = rise + (@slope - rise) * (slope_smoothing - 1) / slope_smoothing
+}
+
+// Starts the cooling again if the target has been lowered, or else counts a second of it.
+fn Loop.count_cooling(edit self, input: Input) {
+  if input.target < @cools_below {
+    @cooling_left = cooling_seconds
+  } else if @cooling_left > 0 and input.reading <= input.target {
+    @cooling_left -= 1
+  }
+
+  @cools_below = input.target
+}
+
+// No more is stored than the limit lets out. While the block cools, no more is stored than holds
+// it, or what was right for a hotter block would come out as overshoot in the next warm-up.
+fn Loop.max_accumulated_power(self, gains: Gains, input: Input) -> Power {
+  if gains.ki == 0 { return 100 }  // Nothing would build it up again.
+  if @cooling_left == 0 { return input.limit }
+  min(input.limit, block.heater_power_for(input.reading))
+}
+
+// What the three terms ask for together, which may be far outside the heater's range.
+fn Loop.demand(self, gains: Gains, input: Input) -> Percent {
+  present = gains.kp.units * input.error()
+  changing = -gains.kd.units * @slope / slope_per_unit
+  Percent.units((present + @accumulated + changing) / term_per_unit)
+}
+
+// Moves the power as far as this second's step allows, and widens the step for the next.
+fn Loop.ease(edit self, power: Power, toward: Percent) -> Power {
+  eased = toward.clamp(max(power - @max_change, 0), min(power + @max_change, 100))
+  @max_change = min(@max_change + easing, 100)
+  eased
+}
+
+// Whether the heater is giving less of a correction than the loop asked for. Error that it can't
+// act on mustn't pile up, or it would come out later as overshoot.
+fn is_held_back(error: Int, demand: Percent, power: Power) -> Bool {
+  if error > 0 { power < demand } else { power > demand }
 }
