@@ -180,7 +180,6 @@ pub fn Controller.switch_to_manual(edit self) {
   @mode = :manual
 }
 
-// The controller can't see that its sensor has been mended, so it's told if its reading is stale.
 pub fn Controller.switch_to_automatic(edit self, is_stale: Bool) {
   // **No jump.** The power stays where it is, and `sample` then keeps within `max_change`.
   claim @power == old @power
@@ -191,12 +190,22 @@ pub fn Controller.switch_to_automatic(edit self, is_stale: Bool) {
       and started == Loop.taking_over(@gains, @target, seen, @power)
   }
 
+  _ = @take_over(toward: @target, is_stale)
+}
+
+// Puts the loop in charge, unless it is already, and returns the reading to start from. AUTO and
+// RUN both come through here, so a rule about taking over belongs here.
+//
+// The controller can't see that its sensor has been mended, so it's told if its reading is stale.
+fn Controller.take_over(edit self, toward: Target, is_stale: Bool) -> Reading {
   @check_ready()
-  reading = @reading else panic("with no reading there's a fault")
   if is_stale { fail Refusal.stale_reading }
+  reading = @reading else panic("with no reading there's a fault")
   if @mode is :manual {
-    @mode = :automatic(Loop.taking_over(@gains, @target, reading, @power))
+    @mode = :automatic(Loop.taking_over(@gains, toward, reading, @power))
   }
+
+  reading
 }
 
 // ## Tuning
@@ -242,8 +251,13 @@ fn Controller.end_tuning(edit self, outcome: Outcome, resume: Resume) {
   // The saved power may have been meant for a warm-up, or for a hotter target.
   power = min(resume.power, block.heater_power_for(@target))
   @outcome = outcome
-  @power = if resume.is_automatic { min(power, @limit) } else { power }
-  @mode = if resume.is_automatic { :automatic(Loop(power, cools_below: @target)) } else { :manual }
+  if resume.is_automatic {
+    @power = min(power, @limit)
+    @mode = :automatic(Loop(power, cools_below: @target))
+  } else {
+    @power = power
+    @mode = :manual
+  }
 }
 
 pub fn Controller.accept_proposal(edit self) {
@@ -273,17 +287,14 @@ pub fn Controller.run_program(edit self, is_stale: Bool) {
         == Loop.taking_over(@gains, begun.plan.segments[begun.index].temperature, seen, @power)
   }
 
-  @check_ready()
-  reading = @reading else panic("with no reading there's a fault")
-  edit stored = @program else fail Refusal.no_program
-  if is_stale { fail Refusal.stale_reading }
-  if stored.state is :running { return }
-
-  @target = stored.start(@target, reading)
-  if @mode is :manual {
-    // The target is at the reading now, so it can't say which way the block is to go.
-    @mode = :automatic(Loop.taking_over(@gains, stored.segment().temperature, reading, @power))
+  goal = @program?.first_goal() else {
+    @check_ready()  // A fault or a tuning run is the refusal, even with no program.
+    fail Refusal.no_program
   }
+
+  // A ramp's target begins near the reading, so only its goal says which way the block is to go.
+  reading = @take_over(toward: goal, is_stale)
+  if edit @program is some(stored) { @target = stored.start(@target, reading) }
 }
 
 pub fn Controller.pause_program(edit self) {

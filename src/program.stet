@@ -85,8 +85,15 @@ fn Program.is_within_band(self, reading: Reading, wanted: Target) -> Bool {
 
 // ## Starting and interrupting
 
-// Starts afresh, or resumes after a pause. Returns the target that its new ramp begins from.
+// The temperature that `start` would head for.
+pub fn Program.first_goal(self) -> Temperature {
+  @plan.segments[if @state is :done { 0 } else { @index }].temperature
+}
+
+// Starts afresh, or resumes after a pause. Returns the target that its new ramp begins from. One
+// that's running already just carries on.
 pub fn Program.start(edit self, target: Target, reading: Reading) -> Target {
+  if @state is :running { return target }
   keeps_target = @state is :paused and @is_within_band(reading, target)
   if @state is :done { @stop() }
   @state = :running
