@@ -1,14 +1,12 @@
-// Carries out a command on the bench, and words the reply.
-import ./bench { Bench, Sample, has_kept_to_limit, has_not_jumped }
-import ./controller { Mode, Refusal }
+// Carries out a command on the bench, and states the rules that every command keeps.
+import ./bench { Bench, has_kept_to_limit, has_not_jumped }
+import ./controller { Mode }
 import ./deadline { is_due }
 import ./health { has_working_parts, is_healthy }
-import ./pid { Gains }
-import ./program { Plan, Program, has_kept_place, is_at_start, is_running, total_soaked }
+import ./program { has_kept_place, is_at_start, is_running, total_soaked }
 import ./protocol { Command }
+import ./replies
 import ./runaway { has_seen_last_reading, is_contained }
-import ./tuner { Proposal }
-import ./units { Reading }
 
 spec fn has_switched(before: Mode, after: Mode) -> Bool {
   (before is :manual and after is :automatic(_)) or (before is :automatic(_) and after is :manual)
@@ -196,6 +194,11 @@ pub fn run(edit bench: Bench, command: Command) -> Text {
     }
   }
 
+  carry_out(edit bench, command)
+  replies.reply_to(bench, command)
+}
+
+fn carry_out(edit bench: Bench, command: Command) {
   match command {
     :status | :trend(_) => {}
     :show_limit | :show_gains | :show_proposal | :show_program | :show_progress => {}
@@ -217,65 +220,4 @@ pub fn run(edit bench: Bench, command: Command) -> Text {
     :set_heater(heater) => bench.heater = heater
     :step(seconds) => bench.run(seconds)
   }
-
-  match command {
-    :show_limit | :set_limit(_) => "OK limit={bench.controller.limit}"
-    :show_gains | :set_gains(_) | :accept => "OK {describe_gains(bench.controller.gains)}"
-    :show_proposal =>
-      "OK {describe_proposal(bench.controller.proposal else fail Refusal.no_proposal)}"
-    :show_program | :store_program(_) =>
-      "OK {describe_plan(bench.controller.program?.plan else fail Refusal.no_program)}"
-    :show_progress =>
-      "OK {describe_progress(bench.controller.program else fail Refusal.no_program)}"
-    :trend(size) => "OK {describe_trend(bench.recent_samples(size))}"
-    else => "OK {status(bench)}"
-  }
-}
-
-fn status(bench: Bench) -> Text {
-  panel = bench.controller
-  fault = if panel.mode is :faulted(reason) { reason.name } else { "none" }
-  "time={bench.time} mode={mode_name(panel.mode)} target={panel.target}"
-    + " reading={describe_reading(panel.reading)} power={panel.power}"
-    + " tuning={panel.outcome.name} fault={fault}"
-}
-
-table mode_name(mode: Mode) -> Str {
-  :manual       => "manual"
-  :automatic(_) => "auto"
-  :tuning(_, _) => "tune"
-  :faulted(_)   => "fault"
-}
-
-fn describe_reading(reading: Reading?) -> Text { reading?.text() else "none" }
-
-fn describe_gains(gains: Gains) -> Text { "kp={gains.kp} ki={gains.ki} kd={gains.kd}" }
-
-fn describe_proposal(proposal: Proposal) -> Text {
-  periods = proposal.swings.map(swing => "{swing.period()}").join(",")
-  heights = proposal.swings.map(swing => "{swing.height()}").join(",")
-  "{describe_gains(proposal.gains)} periods={periods} heights={heights}"
-}
-
-fn describe_plan(plan: Plan) -> Text {
-  segments = plan.segments.map(segment => "{segment.temperature}/{segment.rate}/{segment.soak}")
-  "band={plan.band} segments={segments.join(",")}"
-}
-
-fn describe_progress(stored: Program) -> Text {
-  "program={stored.state.name} segment={stored.index + 1}"
-    + " soaked={stored.soaked} waited={stored.waited}"
-}
-
-// A count, and then a line for each sample.
-fn describe_trend(samples: [Sample]) -> Text {
-  var text = "{samples.size}"
-  for sample in samples {
-    text.add(
-      "\ntime={sample.time} target={sample.target} reading={describe_reading(sample.reading)}"
-    )
-    text.add(" power={sample.power} block={sample.block}")
-  }
-
-  text
 }
