@@ -12,165 +12,136 @@ spec fn has_switched(before: Mode, after: Mode) -> Bool {
   (before is :manual and after is :automatic(_)) or (before is :automatic(_) and after is :manual)
 }
 
+// Each rule has one heading, with all that's claimed of it here.
 pub fn run(edit bench: Bench, command: Command) -> Text {
+  spec before = old bench.controller
+  spec was_ready = before.mode is :manual | :automatic(_)
+  spec was_tuning = before.mode is :tuning(_, _)
   spec was_stale = old bench.sensor.last_condition is :stuck | :loose
     and old bench.sensor.condition is :ok | :noisy
 
-  // **No jump.** A switch leaves the power alone, and a new loop begins with its smallest step.
-  // Only time moves a running loop's power, or widens its step.
-  claim if command is :automatic | :manual {
-    bench.controller.power == old bench.controller.power
-      and succeeds
-        == (old bench.controller.mode is :manual | :automatic(_)
-          and (command is :manual or not was_stale))
-  }
-
-  claim if command is :manual and succeeds { bench.controller.mode is :manual }
-  claim if command is :automatic and succeeds { bench.controller.mode is :automatic(_) }
-  claim if command is not :step(_) and bench.controller.mode is :automatic(after) {
-    if old bench.controller.mode is :automatic(before) {
-      after == before and bench.controller.power == old bench.controller.power
-    } else {
-      after.max_change == 0.5
-    }
-  }
-
-  // Whichever command makes the switch, it doesn't move the power.
-  claim if has_switched(old bench.controller.mode, bench.controller.mode) {
-    bench.controller.power == old bench.controller.power
-  }
-
-  // POWER works only in manual, and ABORT only in a run. TUNE leads nowhere but to a run.
-  claim if command is :set_power(power) {
-    succeeds == (old bench.controller.mode is :manual)
-      and (fails or (bench.controller.mode is :manual and bench.controller.power == power))
-  }
-
-  claim if command is :abort { succeeds == (old bench.controller.mode is :tuning(_, _)) }
-  claim if command is :tune and succeeds { bench.controller.mode is :tuning(_, _) }
-
-  claim if command is :step(seconds) {
-    has_not_jumped(old bench.controller, bench.controller, seconds)
-  }
-
-  // **The latch.** RESET is the only command that ends a fault, or changes its reason.
-  claim if command is not :reset and old bench.controller.mode is :faulted(fault) {
-    bench.controller.mode == :faulted(fault)
-  }
-
-  // A reset needs a reading, and doesn't restart the heater.
-  claim if command is :reset {
-    succeeds
-      == (old bench.controller.mode is :faulted(_) and old bench.controller.reading is not none)
-  }
-
-  claim if command is :reset and succeeds {
-    bench.controller.mode is :manual and bench.controller.power == 0
-  }
-
-  // **No old reading.** Nothing starts the loop or a program from the reading of a stuck or loose
-  // sensor that has since been mended. Only time brings a new reading.
-  claim if was_stale {
-    (old bench.controller.mode is not :manual or bench.controller.mode is not :automatic(_))
-      and (is_running(old bench.controller.program) or not is_running(bench.controller.program))
-  }
-
-  claim bench.sensor.last_condition
-    == if command is :step(_) { bench.sensor.condition } else { old bench.sensor.last_condition }
-
-  // **Stored gains.** Only GAINS and ACCEPT change the gains, and not during a run. The proposal
-  // changes only when a run settles.
-  claim bench.controller.gains == match command {
-    :set_gains(gains) if succeeds => gains
-    :accept if succeeds => old bench.controller.proposal?.gains
-    else => old bench.controller.gains
-  }
-
-  claim if command is :set_gains(_) | :set_target(_) | :accept {
-    succeeds
-      == (old bench.controller.mode is not :tuning(_, _)
-        and (command is not :set_target(_) or not is_running(old bench.controller.program))
-        and (command is not :accept or old bench.controller.proposal is not none))
-  }
-
-  claim bench.controller.proposal == old bench.controller.proposal
-    or (command is :step(_)
-      and old bench.controller.outcome is :running
-      and bench.controller.outcome is :settled)
-
-  // **Programs.** Only RUN starts or resumes one, and it can whenever AUTO could.
-  claim if is_running(bench.controller.program) {
-    is_running(old bench.controller.program) or command is :run_program
-  }
-
-  claim if command is :run_program {
-    bench.controller.power == old bench.controller.power
-      and succeeds
-        == (old bench.controller.mode is :manual | :automatic(_)
-          and old bench.controller.program is not none
-          and not was_stale)
-      and (fails
-        or (is_running(bench.controller.program) and bench.controller.mode is :automatic(_)))
-  }
-
-  // **A full soak.** Only time takes a program any further. Other commands keep its place, or take
-  // it back to its start.
-  spec earlier = old bench.controller.program
+  // **When a command works.** It's refused at any other time. Those left out are only tested.
   claim match command {
-    :step(seconds) => 0 <= total_soaked(bench.controller.program) - total_soaked(earlier) <= seconds
-    :store_program(_) | :stop_program if succeeds => is_at_start(bench.controller.program)
-    :run_program if succeeds and earlier?.state == :done => is_at_start(bench.controller.program)
-    else => has_kept_place(earlier, bench.controller.program)
-  }
-
-  // **The limit.** Only LIMIT changes it, and that works at any time but during a tuning run.
-  claim bench.controller.limit
-    == if command is :set_limit(new) and succeeds { new } else { old bench.controller.limit }
-  claim if command is :set_limit(_) { fails == (old bench.controller.mode is :tuning(_, _)) }
-
-  // No command leaves automatic with the power raised above the limit, and time eases it down.
-  claim if bench.controller.mode is :automatic(_)
-      and bench.controller.power > bench.controller.limit {
-    bench.controller.power <= old bench.controller.power
-      and old bench.controller.mode is :manual | :automatic(_)
-  }
-
-  claim if command is :step(seconds) {
-    has_kept_to_limit(old bench.controller, bench.controller, seconds)
+    :manual => succeeds == was_ready
+    :automatic => succeeds == (was_ready and not was_stale)
+    :run_program => succeeds == (was_ready and not was_stale and before.program is not none)
+    :set_power(_) => succeeds == (before.mode is :manual)
+    :set_target(_) => succeeds == (not was_tuning and not is_running(before.program))
+    :set_gains(_) | :set_limit(_) => succeeds == not was_tuning
+    :accept => succeeds == (not was_tuning and before.proposal is not none)
+    :tune => succeeds == (was_ready and not is_running(before.program))
+    :abort => succeeds == was_tuning
+    :reset => succeeds == (before.mode is :faulted(_) and before.reading is not none)
+    else => true
   }
 
   // **Refusals.** A refused command changes nothing.
   claim if fails { identical(bench, old bench) }
 
-  // **No side effects.** Each of these is changed only by its own commands.
+  // **The mode and the power.** These commands lead where they say, and a reset doesn't restart
+  // the heater. No other command changes either.
   claim match command {
-    :set_target(new) if succeeds => bench.controller.target == new
-    :run_program if succeeds and not is_running(earlier) => {
-      (earlier?.state == :paused and bench.controller.target == old bench.controller.target)
-        or (bench.controller.reading is some(seen) and bench.controller.target == min(seen, 400))
-    }
-    :step(_) if is_running(old bench.controller.program) => true
-    else => bench.controller.target == old bench.controller.target
+    :manual => fails or bench.controller.mode is :manual
+    :automatic | :run_program => fails or bench.controller.mode is :automatic(_)
+    :set_power(power) =>
+      fails or (bench.controller.mode is :manual and bench.controller.power == power)
+    :tune => fails or bench.controller.mode is :tuning(_, _)
+    :reset => fails or (bench.controller.mode is :manual and bench.controller.power == 0)
+    :abort | :step(_) => true  // Controller says how a run ends, and what a second does.
+    else => bench.controller.mode == before.mode and bench.controller.power == before.power
   }
 
+  // **No jump.** Asking for a switch leaves the power alone, and so does any other way to make one.
+  claim if command is :automatic | :manual | :run_program
+      or has_switched(before.mode, bench.controller.mode) {
+    bench.controller.power == before.power
+  }
+
+  // A new loop begins with its smallest step. Only time moves a running loop's power, or widens
+  // its step.
+  claim if command is not :step(_) and bench.controller.mode is :automatic(regulator) {
+    if before.mode is :automatic(earlier) {
+      regulator == earlier and bench.controller.power == before.power
+    } else {
+      regulator.max_change == 0.5
+    }
+  }
+
+  claim if command is :step(seconds) { has_not_jumped(before, bench.controller, seconds) }
+
+  // **No old reading.** Nothing starts the loop or a program from the reading of a stuck or loose
+  // sensor that has since been mended. Only time brings a new reading.
+  claim if was_stale {
+    (before.mode is not :manual or bench.controller.mode is not :automatic(_))
+      and (is_running(before.program) or not is_running(bench.controller.program))
+  }
+
+  claim bench.sensor.last_condition
+    == if command is :step(_) { bench.sensor.condition } else { old bench.sensor.last_condition }
+
+  // **The target.** Only TARGET, RUN and a running program change it.
+  claim match command {
+    :set_target(new) if succeeds => bench.controller.target == new
+    :run_program if succeeds and not is_running(before.program) => {
+      (before.program?.state == :paused and bench.controller.target == before.target)
+        or (bench.controller.reading is some(seen) and bench.controller.target == min(seen, 400))
+    }
+    :step(_) if is_running(before.program) => true
+    else => bench.controller.target == before.target
+  }
+
+  // **The limit.** Only LIMIT changes it. No command leaves automatic with the power raised above
+  // it, and time eases the power down to it.
+  claim bench.controller.limit
+    == if command is :set_limit(new) and succeeds { new } else { before.limit }
+  claim if bench.controller.mode is :automatic(_)
+      and bench.controller.power > bench.controller.limit {
+    bench.controller.power <= before.power and was_ready
+  }
+
+  claim if command is :step(seconds) { has_kept_to_limit(before, bench.controller, seconds) }
+
+  // **Stored gains.** Only GAINS and ACCEPT change the gains. The proposal changes only when a run
+  // settles.
+  claim bench.controller.gains == match command {
+    :set_gains(gains) if succeeds => gains
+    :accept if succeeds => before.proposal?.gains
+    else => before.gains
+  }
+
+  claim bench.controller.proposal == before.proposal
+    or (command is :step(_) and before.outcome is :running and bench.controller.outcome is :settled)
+
+  // **Programs.** RUN starts or resumes one, and nothing else does.
+  claim if command is :run_program and succeeds { is_running(bench.controller.program) }
+  claim if is_running(bench.controller.program) {
+    is_running(before.program) or command is :run_program
+  }
+
+  // **A full soak.** Only time takes a program any further. Other commands keep its place, or take
+  // it back to its start.
+  claim match command {
+    :step(seconds) =>
+      0 <= total_soaked(bench.controller.program) - total_soaked(before.program) <= seconds
+    :store_program(_) | :stop_program if succeeds => is_at_start(bench.controller.program)
+    :run_program if succeeds and before.program?.state == :done =>
+      is_at_start(bench.controller.program)
+    else => has_kept_place(before.program, bench.controller.program)
+  }
+
+  // **The parts.** Only SENSOR and HEATER break or mend one.
   claim bench.sensor.condition
     == if command is :set_sensor(new) { new } else { old bench.sensor.condition }
   claim bench.heater == if command is :set_heater(new) { new } else { old bench.heater }
-  claim if command is not :automatic
-      | :manual
-      | :set_power(_)
-      | :tune
-      | :abort
-      | :run_program
-      | :reset
-      | :step(_) {
-    bench.controller.mode == old bench.controller.mode
-      and bench.controller.power == old bench.controller.power
+
+  // **The latch.** RESET is the only command that ends a fault, or changes its reason.
+  claim if command is not :reset and before.mode is :faulted(fault) {
+    bench.controller.mode == :faulted(fault)
   }
 
   // **No rise.** Until there's a fault, only the passing of time changes the watchdog's count.
-  claim if command is not :step(_) and old bench.controller.mode is not :faulted(_) {
-    bench.controller.watchdog == old bench.controller.watchdog
+  claim if command is not :step(_) and before.mode is not :faulted(_) {
+    bench.controller.watchdog == before.watchdog
   }
 
   // **No false alarm.** A block is healthy until a caller breaks it, and again after a reset.
