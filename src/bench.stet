@@ -3,6 +3,7 @@ import shared_state { Queue, SharedState, Visitor }
 import ./block { Block }
 import ./controller { Controller }
 import ./deadline { is_due }
+import ./figures { full_power, step_growth }
 import ./health { is_healthy }
 import ./pid { Loop }
 import ./program { has_soaked_fairly, is_running, total_soaked }
@@ -48,7 +49,7 @@ pub fn Bench.new(take block: Block = Block()) -> Bench {
 
 // What a loop's next steps add up to, in hundredths. Each is half a point more than the last.
 spec fn reach(regulator: Loop, seconds: Int) -> Int {
-  regulator.max_change.units * seconds + 25 * seconds * (seconds - 1)
+  regulator.max_change.units * seconds + step_growth / 2 * seconds * (seconds - 1)
 }
 
 // Unless there's a fault, manual holds the power, and a loop moves it by no more than its steps.
@@ -60,7 +61,7 @@ pub spec fn has_not_jumped(before: Controller, after: Controller, seconds: Int) 
   if before.mode is :automatic(first) and after.mode is not :faulted(_) {
     (after.power - before.power).units.abs() <= reach(first, seconds)
       and after.mode is :automatic(last)
-      and last.max_change.units == min(first.max_change.units + 50 * seconds, 10_000)
+      and last.max_change.units == min(first.max_change.units + step_growth * seconds, full_power)
   }
 }
 

@@ -1,5 +1,9 @@
 // The simulated heater block. Power reaches it after a delay, and it then approaches the
 // temperature for that power along an exponential curve, whose time constant is the lag.
+import ./figures {
+  full_power, hundredths_per_power_unit, microdegrees_per_power_unit, room_microdegrees,
+  room_reading,
+}
 import ./units { Degrees, Percent, Power, Reading }
 
 pub const ambient: Reading = 20
@@ -15,7 +19,7 @@ pub fn heater_power_for(temperature: Reading) -> Power { holding_power(temperatu
 
 // Whether this power would hold a block no hotter than the temperature, or else is off.
 pub spec fn holds_at_most(power: Power, temperature: Degrees) -> Bool {
-  power == 0 or 2000 + 4 * power.units <= temperature.units
+  power == 0 or room_reading + hundredths_per_power_unit * power.units <= temperature.units
 }
 
 pub const min_lag = 60
@@ -25,7 +29,8 @@ pub type Delay = Int where 5 <= it <= 20       // seconds
 pub const default_lag: Lag = 180
 pub const default_delay: Delay = 10
 
-// Finer than a reading, or a slow change would be rounded away each second.
+// From the room's 20 degrees to full power's 420. It's finer than a reading, or a slow change would
+// be rounded away each second.
 pub type Microdegrees = Int where 20_000_000 <= it <= 420_000_000
 pub const microdegrees_per_unit = 10_000
 
@@ -38,7 +43,7 @@ pub type Block {
 
 // In hundredths of a percent-second.
 pub spec fn Block.power_in_transit(self) -> Int {
-  claim 0 <= result <= 10_000 * @in_transit.size
+  claim 0 <= result <= full_power * @in_transit.size
 
   @in_transit.items().sum(power => power.units)
 }
@@ -58,7 +63,8 @@ pub fn Block.temperature(self) -> Degrees {
 
 // Whether this is the block a second later. No heat is made or lost on the way to it.
 pub spec fn Block.follows(self, before: Block, power: Power) -> Bool {
-  gap = 20_000_000 + 40_000 * before.in_transit[0].units - before.microdegrees
+  settles_at = room_microdegrees + microdegrees_per_power_unit * before.in_transit[0].units
+  gap = settles_at - before.microdegrees
   @lag == before.lag
     and @microdegrees == before.microdegrees + gap / @lag
     and @in_transit.items() == before.in_transit.items()[1..] + [power]

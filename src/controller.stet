@@ -1,5 +1,6 @@
 // The controller. It knows the block only by the readings that it's given, one each second.
 import ./block { holds_at_most }
+import ./figures { hundredths_per_power_unit, max_count, room_reading }
 import ./pid { Gains, Loop }
 import ./program { Plan, Program, has_kept_place, has_soaked_fairly, is_running }
 import ./tuner { Proposal, Run }
@@ -115,7 +116,8 @@ pub type Controller {
   // the one that holds the target, whichever is lower. In automatic, that's cut to the limit.
   claim every pub method {
     if old @mode is :tuning(_, resume) {
-      lower = min(resume.power.units, max(@target.units - 2000, 0) / 4)
+      lower =
+        min(resume.power.units, max(@target.units - room_reading, 0) / hundredths_per_power_unit)
       match @mode {
         :tuning(_, kept) => kept == resume
         :manual => not resume.is_automatic and @power.units == lower
@@ -342,9 +344,9 @@ pub spec fn Controller.has_watched(self, before: Controller, measured: Reading?)
   reading = measured else return @mode is :faulted(:sensor_open)
   if before.watchdog.is_too_low(reading) {
     @mode is :faulted(:fast_fall)
-  } else if before.watchdog.heating_after(before.power, reading) > 300_000 {
+  } else if before.watchdog.heating_after(before.power, reading) > max_count {
     @mode is :faulted(:no_rise)
-  } else if before.watchdog.cooling_after(before.power, reading) > 300_000 {
+  } else if before.watchdog.cooling_after(before.power, reading) > max_count {
     @mode is :faulted(:no_fall)
   } else {
     @mode is not :faulted(_) and @watchdog.follows(before.watchdog, before.power, reading)

@@ -4,7 +4,7 @@
 // So the two can be followed ahead on their own, until the reading is too low.
 import ./bench { Bench }
 import ./sensor { loosened }
-import ./watchdog { cooled }
+import ./watchdog { cooled, coolest_at, hottest_at }
 
 // **Loose sensor.** Take any moment at which the sensor is loose. Time and commands keep the bench
 // due by the same deadline, until the sensor is changed or a fault is reset.
@@ -37,13 +37,13 @@ pub spec fn is_due(bench: Bench, deadline: Int) -> Bool {
 spec fn falls_behind(floor: Int, reading: Int, seconds: Int) -> Bool {
   if seconds <= 0 { return false }
   next = loosened(reading)
-  next * 10_000 + 4_010_000 < cooled(floor)
-    or falls_behind(max(cooled(floor), next * 10_000 - 4_010_000), next, seconds - 1)
+  hottest_at(next) < cooled(floor)
+    or falls_behind(max(cooled(floor), coolest_at(next)), next, seconds - 1)
 }
 
 // The same, but only at the last second, and for a floor that no reading lifts.
 spec fn ends_behind(floor: Int, reading: Int, seconds: Int) -> Bool {
-  if seconds <= 0 { return reading * 10_000 + 4_010_000 < floor }
+  if seconds <= 0 { return hottest_at(reading) < floor }
   ends_behind(cooled(floor), loosened(reading), seconds - 1)
 }
 
@@ -54,23 +54,19 @@ proof fn lifting_only_helps(low: Int, floor: Int, reading: Int, seconds: Int) {
 
   next = loosened(reading)
   if seconds > 1 {
-    lifting_only_helps(
-      cooled(low),
-      max(cooled(floor), next * 10_000 - 4_010_000),
-      next,
-      seconds - 1,
-    )
+    lifting_only_helps(cooled(low), max(cooled(floor), coolest_at(next)), next, seconds - 1)
   }
 }
 
 // This holds for any floor, even just after a reset, since the first loose reading sets one.
+// The readings are `starts_due`'s 200, 100 and 50 degrees, in hundredths.
 proof fn falls_behind_in_time(floor: Int, reading: Int) {
   claim if reading >= 20_000 { falls_behind(floor, reading, 5) }
   claim if reading >= 10_000 { falls_behind(floor, reading, 10) }
   claim if reading >= 5_000 { falls_behind(floor, reading, 30) }
 
   first = loosened(reading)
-  low = first * 10_000 - 4_010_000
+  low = coolest_at(first)
   prove if reading >= 5_000 { ends_behind(low, first, 29) } by {
     unfold ends_behind(low, first, 29) 30
   }

@@ -8,14 +8,16 @@
 // less its largest error can lift it, so it stays under the block, and no true reading is too low.
 import ./bench { Bench }
 import ./block { Block }
+import ./figures {
+  full_power, max_count, microdegrees_per_hundredth, microdegrees_per_power_unit, reading_error,
+  room_microdegrees, slowest_lag,
+}
 import ./units { Power, Reading }
-import ./watchdog { Watchdog }
+import ./watchdog { Watchdog, coolest_at, hottest_at }
 
-// A hundredth of a percent holds the block this many microdegrees higher.
-const microdegrees_per_power_unit = 40_000
-
-// In microdegrees. It's the sensor's noise, and the rounding of a reading.
-const reading_error = 4_010_000
+// The most that the fastest block moves in a second, in microdegrees. It's a sixtieth of its range
+// of 400 degrees, rounded up.
+const fastest_move = 6_700_000
 
 // This holds at the start, and after any reset with working parts. It lasts until one is broken.
 pub spec fn is_healthy(bench: Bench) -> Bool {
@@ -38,9 +40,9 @@ spec fn heat_above(block: Block, start: Int) -> Int {
 spec fn explains(block: Block, watchdog: Watchdog) -> Bool {
   heating = watchdog.heating
   cooling = watchdog.cooling  // Its start is negated.
-  put_in = heat_above(block, heating.start.units * 10_000 - reading_error)
-  held_back = 10_000 * block.in_transit.size * microdegrees_per_power_unit
-    - heat_above(block, -cooling.start.units * 10_000 + reading_error)
+  put_in = heat_above(block, coolest_at(heating.start.units))
+  held_back = full_power * block.in_transit.size * microdegrees_per_power_unit
+    - heat_above(block, hottest_at(-cooling.start.units))
   watchdog.floor <= block.microdegrees
     and (heating.unanswered == 0
       or heating.unanswered.units * microdegrees_per_power_unit <= put_in)
@@ -48,17 +50,17 @@ spec fn explains(block: Block, watchdog: Watchdog) -> Bool {
       or cooling.unanswered.units * microdegrees_per_power_unit <= held_back)
 }
 
-// The 300 is what a second's step can lose by rounding.
+// A second's step is divided by the lag, so rounding loses no more heat than the slowest lag.
 proof fn heat_is_conserved(before: Block, after: Block, power: Power) {
   require after.follows(before, power)
 
   claim power.units
     <= after.power_in_transit()
-    <= power.units + 10_000 * (after.in_transit.size - 1)
-  claim (after.microdegrees - before.microdegrees).abs() <= 6_700_000
+    <= power.units + full_power * (after.in_transit.size - 1)
+  claim (after.microdegrees - before.microdegrees).abs() <= fastest_move
   claim every start: Int {
-    gain = 20_000_000 + power.units * microdegrees_per_power_unit - before.microdegrees
-    (heat_above(after, start) - heat_above(before, start) - gain).abs() <= 300
+    gain = room_microdegrees + power.units * microdegrees_per_power_unit - before.microdegrees
+    (heat_above(after, start) - heat_above(before, start) - gain).abs() <= slowest_lag
   }
 }
 
@@ -72,11 +74,11 @@ proof fn stays_explained(
   reading: Reading,
 ) {
   require explains(before, watchdog), after.follows(before, power)
-  require (reading.units * 10_000 - after.microdegrees).abs() <= reading_error
+  require (reading.units * microdegrees_per_hundredth - after.microdegrees).abs() <= reading_error
 
   claim not watchdog.is_too_low(reading)
-  claim watchdog.heating_after(power, reading) <= 300_000
-  claim watchdog.cooling_after(power, reading) <= 300_000
+  claim watchdog.heating_after(power, reading) <= max_count
+  claim watchdog.cooling_after(power, reading) <= max_count
   claim if next.follows(watchdog, power, reading) { explains(after, next) }
 
   heat_is_conserved(before, after, power)

@@ -1,5 +1,6 @@
 // The PID loop, which sets power from the present, accumulated and changing error.
 import ./block { holds_at_most }
+import ./figures { full_power_reading, hundredths_per_power_unit, room_reading }
 import ./units { Percent, Power, Reading, Target }
 
 pub type GainValue = Decimal(4)
@@ -55,7 +56,8 @@ pub fn Loop.taking_over(gains: Gains, target: Target, reading: Reading, power: P
   // **No overshoot.** Above the target it starts with just the power that holds the reading.
   // Otherwise it starts with that or the manual power, whichever is lower.
   spec resting = result.accumulated_power().units
-  spec holds_reading = (reading.units.clamp(2000, 42_000) - 2000) / 4
+  spec holds_reading = (reading.units.clamp(room_reading, full_power_reading) - room_reading)
+    / hundredths_per_power_unit
   claim if gains.ki > 0 and reading > target { resting == holds_reading }
   claim if gains.ki > 0 and reading <= target { resting == min(holds_reading, power.units) }
   claim if gains.ki == 0 { resting == power.units }

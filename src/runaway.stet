@@ -7,7 +7,21 @@
 // Temperatures are in microdegrees, and powers in hundredths of a percent.
 import ./bench { Bench }
 import ./block { Block, Lag }
+import ./figures {
+  answering_move, full_power, max_count, microdegrees_per_hundredth, microdegrees_per_power_unit,
+  room_microdegrees, slowest_lag,
+}
 import ./units { Power, Reading }
+
+// The power that the watchdog doesn't count holds a block 20 degrees over its reading. This is
+// that, and a degree for rounding.
+const level_margin = 21_000_000
+
+// The count, and the second of full power that takes it over.
+const max_let_through = max_count + full_power
+
+// That power's heat, in microdegree-seconds. It's 3,100 percent-seconds at 4 degrees each.
+const max_extra_heat = 12_400 * 1_000_000
 
 // **No runaway.** Take any moment at which the sensor is stuck or loose. The level is 21 degrees
 // over its last reading, or the hottest that the power already on its way will make the block. Time
@@ -16,10 +30,7 @@ import ./units { Power, Reading }
 pub proof fn starts_contained(bench: Bench) {
   require bench.sensor.condition is :stuck | :loose, has_seen_last_reading(bench)
 
-  claim is_contained(
-    bench,
-    max(bench.sensor.last.units * 10_000 + 21_000_000, coming_peak(bench.block)),
-  )
+  claim is_contained(bench, max(lowest_level(bench), coming_peak(bench.block)))
 
   peak_is_highest(bench.block.lag, bench.block.microdegrees, bench.block.in_transit.items())
 }
@@ -28,7 +39,7 @@ pub proof fn starts_contained(bench: Bench) {
 pub proof fn contained_is_bounded(bench: Bench, level: Int) {
   require is_contained(bench, level)
 
-  claim (bench.block.microdegrees - level) * bench.block.lag <= 12_400 * 1_000_000
+  claim (bench.block.microdegrees - level) * bench.block.lag <= max_extra_heat
 }
 
 // The sensor's last reading can't still restart the count. This always holds.
@@ -36,7 +47,11 @@ pub spec fn has_seen_last_reading(bench: Bench) -> Bool {
   tally = bench.controller.watchdog.heating
   bench.controller.mode is :faulted(_)
     or tally.unanswered == 0
-    or bench.sensor.last.units < tally.start.units + 200
+    or bench.sensor.last.units < tally.start.units + answering_move
+}
+
+pub spec fn lowest_level(bench: Bench) -> Int {
+  bench.sensor.last.units * microdegrees_per_hundredth + level_margin
 }
 
 pub spec fn is_contained(bench: Bench, level: Int) -> Bool {
@@ -44,10 +59,10 @@ pub spec fn is_contained(bench: Bench, level: Int) -> Bool {
   counted = bench.controller.watchdog.heating.unanswered.units
   bench.sensor.condition is :stuck | :loose
     and has_seen_last_reading(bench)
-    and bench.sensor.last.units * 10_000 + 21_000_000 <= level
-    and (coming_peak(block) - level) * block.lag <= 40_000 * 310_000
+    and lowest_level(bench) <= level
+    and (coming_peak(block) - level) * block.lag <= microdegrees_per_power_unit * max_let_through
     and (bench.controller.mode is :faulted(_)
-      or (destination(block) - level) * block.lag <= 40_000 * counted)
+      or (destination(block) - level) * block.lag <= microdegrees_per_power_unit * counted)
 }
 
 // ## Looking past the delay
@@ -62,8 +77,13 @@ pub spec fn coming_peak(block: Block) -> Int {
   hottest(block.lag, block.microdegrees, block.in_transit.items())
 }
 
+// Where this power would hold the block.
+spec fn held_by(power: Power) -> Int {
+  room_microdegrees + microdegrees_per_power_unit * power.units
+}
+
 spec fn after_one(lag: Lag, start: Int, power: Power) -> Int {
-  start + (20_000_000 + 40_000 * power.units - start) / lag
+  start + (held_by(power) - start) / lag
 }
 
 spec fn after_all(lag: Lag, start: Int, powers: [Power]) -> Int {
@@ -111,10 +131,11 @@ proof fn delay_moves_on(before: Block, after: Block, power: Power) {
 
 // ## One second
 
-// A second adds no more heat over the level than its power is over what holds the level.
+// A second adds no more heat over the level than its power is over what holds the level, apart
+// from rounding, which adds no more than the slowest lag.
 proof fn heat_is_counted(lag: Lag, start: Int, power: Power, level: Int) {
   claim (after_one(lag, start, power) - level) * lag
-    <= max((start - level) * lag, 0) + 20_000_000 + 40_000 * power.units - level + 300
+    <= max((start - level) * lag, 0) + held_by(power) - level + slowest_lag
 }
 
 pub proof fn stays_contained(before: Bench, after: Bench, level: Int) {

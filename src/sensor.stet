@@ -1,6 +1,7 @@
 // The simulated sensor, and the ways in which a caller can break it.
 import random
 import ./block
+import ./figures { room_reading }
 import ./units { Degrees, Reading }
 
 const loose_lag = 30  // seconds
@@ -28,8 +29,9 @@ pub fn Sensor.is_stale(self) -> Bool {
   @last_condition is :stuck | :loose and @condition is :ok | :noisy
 }
 
-// What a loose sensor reads a second later, in hundredths of a degree.
-pub spec fn loosened(reading: Int) -> Int { reading - (max(reading - 2000, 0) + 29) / 30 }
+// What a loose sensor reads a second later, in hundredths of a degree. It loses a thirtieth of its
+// lead over the room, rounded up.
+pub spec fn loosened(reading: Int) -> Int { reading - (max(reading - room_reading, 0) + 29) / 30 }
 
 // Whether this is the sensor a second later, in a block that's at `truth`.
 pub spec fn Sensor.follows(self, before: Sensor, truth: Degrees) -> Bool {

@@ -4,6 +4,10 @@
 // reading rise, and less has to make it fall. The watchdog adds up the difference, and doesn't time
 // a spell of full power, so it also works at part power and can't be put off by short pauses.
 import ./block { microdegrees_per_unit }
+import ./figures {
+  answering_move, fastest_lag, hundredths_per_power_unit, microdegrees_per_hundredth, noise_gap,
+  reading_error, room_microdegrees, room_reading, uncounted_power,
+}
 import ./units { Degrees, Percent, Power, Reading }
 
 const allowance: Percent = 5  // A difference this small isn't counted.
@@ -19,7 +23,8 @@ const max_unanswered: Percent = 3_000
 // How far a true reading can be from the block, by noise and rounding.
 const max_error: Degrees = 4.01
 
-// In microdegrees, so that it rounds just as the block does.
+// From the room to the top of the sensor's range. It's in microdegrees, so that it rounds just as
+// the block does.
 type Floor = Int where 20_000_000 <= it <= 500_000_000
 const room: Floor = block.ambient.units * microdegrees_per_unit
 
@@ -32,35 +37,43 @@ pub type Watchdog {
 }
 
 // Where the fastest block is a second later with its heater off, in microdegrees.
-pub spec fn cooled(start: Int) -> Int { start - (start - 20_000_000) / 60 }
+pub spec fn cooled(start: Int) -> Int { start - (start - room_microdegrees) / fastest_lag }
+
+// The coolest and the hottest that a block with this true reading could be, in microdegrees.
+pub spec fn coolest_at(reading: Int) -> Int { reading * microdegrees_per_hundredth - reading_error }
+
+pub spec fn hottest_at(reading: Int) -> Int { reading * microdegrees_per_hundredth + reading_error }
 
 // Whether no block could give this reading a second later, even through noise.
 pub spec fn Watchdog.is_too_low(self, reading: Reading) -> Bool {
-  reading.units * 10_000 + 4_010_000 < cooled(@floor)
+  hottest_at(reading.units) < cooled(@floor)
 }
 
 // How far the power is above what holds the reading, in hundredths of a percent.
-spec fn surplus(power: Power, reading: Reading) -> Int { power.units - (reading.units - 2000) / 4 }
+spec fn surplus(power: Power, reading: Reading) -> Int {
+  power.units - (reading.units - room_reading) / hundredths_per_power_unit
+}
 
 // What a tally comes to after one more second, in hundredths. It counts the push beyond 5 points,
 // and starts again only when the reading has moved 2 degrees the right way.
 spec fn Tally.total_after(self, push: Int, position: Int) -> Int {
-  carried = if position >= @start.units + 200 { 0 } else { @unanswered.units }
-  max(carried + push - 500, 0)
+  carried = if position >= @start.units + answering_move { 0 } else { @unanswered.units }
+  max(carried + push - uncounted_power, 0)
 }
 
 // Whether this is the tally a second later. A new count is measured from where the reading is then,
 // and an old one from no more than 8 degrees ahead of the reading.
 spec fn Tally.follows(self, before: Tally, push: Int, position: Int) -> Bool {
-  is_new = before.unanswered == 0 or position >= before.start.units + 200
+  is_new = before.unanswered == 0 or position >= before.start.units + answering_move
   @unanswered.units == before.total_after(push, position)
-    and @start.units == if is_new { position } else { min(before.start.units, position + 800) }
+    and @start.units
+      == if is_new { position } else { min(before.start.units, position + noise_gap) }
 }
 
 pub spec fn Watchdog.follows(self, before: Watchdog, power: Power, reading: Reading) -> Bool {
   @heating.follows(before.heating, surplus(power, reading), reading.units)
     and @cooling.follows(before.cooling, -surplus(power, reading), -reading.units)
-    and @floor == max(cooled(before.floor), reading.units * 10_000 - 4_010_000)
+    and @floor == max(cooled(before.floor), coolest_at(reading.units))
 }
 
 pub spec fn Watchdog.heating_after(self, power: Power, reading: Reading) -> Int {
