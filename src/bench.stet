@@ -83,7 +83,7 @@ pub fn Bench.run(edit self, seconds: Step) {
   // **The limit.** Time eases the loop's power down to it, and keeps it within.
   claim has_kept_to_limit(old @controller, @controller, seconds)
 
-  // **Stored gains.** Time changes no setting, and changes the proposal only as a run settles.
+  // **Settings.** Time changes no setting or part, and changes the proposal only as a run settles.
   claim @controller.gains == old @controller.gains and @controller.limit == old @controller.limit
   claim @sensor.condition == old @sensor.condition and @heater == old @heater
   claim @controller.proposal == old @controller.proposal

@@ -139,7 +139,7 @@ pub fn run(edit bench: Bench, command: Command) -> Text {
     bench.controller.mode == :faulted(fault)
   }
 
-  // **No rise.** Until there's a fault, only the passing of time changes the watchdog's count.
+  // **The watchdog.** Until there's a fault, only time changes its counts or its floor.
   claim if command is not :step(_) and before.mode is not :faulted(_) {
     bench.controller.watchdog == before.watchdog
   }

@@ -58,7 +58,7 @@ pub type Controller {
     }
   }
 
-  // **No rise.** No command puts off a fault, however often it's repeated.
+  // **The watchdog.** No command puts off a fault, however often it's repeated.
   claim every pub method except [sample, reset] { @watchdog == old @watchdog }
 
   // **Refusals.** A refused command changes nothing.
@@ -368,8 +368,8 @@ pub fn Controller.sample(edit self, measured: Reading?) {
       and after.max_change == min(before.max_change + 0.5, 100)
   }
 
-  // **No rise.** The watchdog counts every second, in every mode, up to 3,000 percent-seconds.
-  // A reading that's too low is a fault at once.
+  // **The watchdog.** It counts every second, in every mode, and gives `no_rise` or `no_fall` past
+  // 3,000 percent-seconds. A reading that's too low gives `fast_fall` at once.
   claim @has_watched(old self, measured)
 
   // **A full soak.** The program is given this second's reading, and is given it once.

@@ -53,7 +53,7 @@ pub fn Loop.new(power: Power, cools_below: Reading) -> Loop {
 pub fn Loop.taking_over(gains: Gains, target: Target, reading: Reading, power: Power) -> Loop {
   claim result.max_change == 0.5
 
-  // **No overshoot.** Above the target it starts with just the power that holds the reading.
+  // **No old power.** Above the target it starts with just the power that holds the reading.
   // Otherwise it starts with that or the manual power, whichever is lower.
   spec resting = result.accumulated_power().units
   spec holds_reading = (reading.units.clamp(room_reading, full_power_reading) - room_reading)

@@ -127,7 +127,7 @@ pub spec fn Program.has_kept_going(
   }
 }
 
-// **No overshoot.** The target moves only toward the temperature, at no more than the rate, and
+// **The ramp.** The target moves only toward the temperature, at no more than the rate, and
 // never gets further ahead of a reading that's already more than the band behind.
 pub spec fn Program.allows_move(self, from: Target, to: Target, reading: Reading) -> Bool {
   goal = @plan.segments[@index]

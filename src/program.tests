@@ -378,8 +378,8 @@ test "other commands work as ever while a program runs" {
 
 // ## Against a plain model
 
-// The rules as the ticket words them. It's told the readings, which of them are stale, and the
-// faults, and works out the rest.
+// The rules as README.md words them, under "Programs". It's told the readings, which of them are
+// stale, and the faults, and works out the rest.
 type Model {
   plan: Plan,
   state: Str = "ready",
