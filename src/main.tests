@@ -98,6 +98,24 @@ test "with no flags, it's the README's block and it runs in real time" with scen
   })
 }
 
+const readme: [u8] = embed "../README.md"
+
+// The session is the indented lines under "Try it", from the first that begins with `>`.
+test "README.md's session runs as it's shown" with scenarios {
+  var typed = "", shown = ""
+  for line in readme.utf8_lossy().lines() {
+    if line == "## What's proved" { break }
+    if line.strip_prefix("    > ") is some(command) {
+      typed.add("{command}\n")
+    } else if not typed.is_empty() and line.strip_prefix("    ") is some(reply) {
+      shown.add("{reply}\n")
+    }
+  }
+
+  expect typed.contains("TUNE\n") and typed.contains("SENSOR loose\n")
+  with_server(["--speed", "0"], () => { expect send("a", typed) == shown })
+}
+
 test "clients that drive a dead heater at once don't put off its fault" with scenarios {
   with_server(["--speed", "0"], () => {
     _ = send("a", "HEATER dead\nTARGET 300\nPOWER 100\nSTEP 1\n")

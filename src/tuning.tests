@@ -85,6 +85,11 @@ test "a run that starts above the target starts with the heater off" {
   expect send(edit bench, "TUNE").ends_with(" power=0.00 tuning=running fault=none")
 }
 
+// README.md has this figure.
+test "a run at a low target gets a fast block much hotter than that" {
+  expect (peak(bench_after(tune_at(50), Block(60, 20))) - 158).abs() <= 0.5
+}
+
 test "a run ends in the mode that it began in" {
   mode = each("manual", "auto")
   var bench = bench_after(["TARGET 200", "POWER 45", "STEP 3600", mode, "TUNE"])
