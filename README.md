@@ -63,7 +63,8 @@ latches a fault and turns the heater off. It stays off until you reset the fault
 - **A healthy block never gets a fault,** even with a noisy sensor. Healthy means that the heater and the sensor
   have both worked ever since the start or the last `RESET`.
 - **The loop never raises the power above your limit.**
-- **A program's segment never ends early.** The reading has to have been within the band for its whole soak.
+- **A program never cuts a soak short.** A segment finishes only once the reading has been within the band of its
+  temperature for that many seconds.
 - **A line that's refused changes nothing.**
 
 ## What's only tested
@@ -225,8 +226,8 @@ does so only if the two are more than the band apart. Each second, the program t
 
 A segment ends once the target is at its temperature and no soak is left, so one with no soak doesn't wait for
 the reading. After the last, the program is `done`, and the loop holds that temperature. `MANUAL` or a fault
-pauses a program. While it's running, `TARGET` and `TUNE` get `ERR running`. While it's running or paused, so
-does storing a program.
+pauses a program, and the fault's second isn't counted. While it's running, `TARGET` and `TUNE` get `ERR running`.
+While it's running or paused, so does storing a program.
 
 Sluggish gains or too low a limit make a program wait, and waiting has no time limit. `PROGRAM 5 120/20/300`
 waits 18 seconds on the default block once it's tuned at 200, but 1,262 with the factory gains, and with a `ki`
@@ -239,6 +240,7 @@ These are proved too:
   change it or there's a fault.
 - The commands that set the mode, the power, the target, the gains or the limit are accepted at just the times
   that this page and NOTES.md give, and so is `RUN`. Which refusal they get is only tested.
+- A tuning run never ends with more power than holds its target, and a program runs only in automatic.
 - Power eases down to the limit, and a program starts afresh from the reading, as described above.
 - Each fault latches exactly when the controller's running estimate or count says that it should, in any mode.
   Until then only time changes those, so repeating a command doesn't put a fault off. `fast_fall` comes first.
@@ -253,8 +255,8 @@ alone, and it's only tested that the rest of the server gives it the right value
   second of a soak. It moves a program's target only toward the temperature, never past it or further from a
   reading that trails by more than the band, and no faster than the rate, rounded up to a hundredth each second.
 - **The PID loop** keeps its accumulated power within the limit, and within what holds the reading until that has
-  come down to a lowered target. The smoothed rate that `kd` acts on gets at least a quarter nearer to the
-  reading's real rate each second.
+  come down to a lowered target, unless `ki` is 0. The smoothed rate that `kd` acts on gets at least a quarter
+  nearer to the reading's real rate each second.
 
 These finer rules are only tested:
 - The loop works out the right power from its three terms, uses all that the limit allows, and piles up no error there.
