@@ -117,6 +117,8 @@ pub fn Bench.run(edit self, seconds: Step) {
 
   for done in 0..seconds {
     invariant has_not_jumped(old @controller, @controller, done)
+
+    // Power that's still above the limit has come down by a whole step in each second so far.
     invariant has_kept_to_limit(old @controller, @controller, done)
     invariant if done > 0 { @sensor.last_condition == @sensor.condition }
     invariant if not is_running(old @controller.program) {

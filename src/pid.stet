@@ -55,12 +55,12 @@ pub fn Loop.taking_over(gains: Gains, target: Target, reading: Reading, power: P
 
   // **No old power.** Above the target it starts with just the power that holds the reading.
   // Otherwise it starts with that or the manual power, whichever is lower.
-  spec resting = result.accumulated_power().units
+  spec accumulated = result.accumulated_power().units
   spec holds_reading = (reading.units.clamp(room_reading, full_power_reading) - room_reading)
     / hundredths_per_power_unit
-  claim if gains.ki > 0 and reading > target { resting == holds_reading }
-  claim if gains.ki > 0 and reading <= target { resting == min(holds_reading, power.units) }
-  claim if gains.ki == 0 { resting == power.units }
+  claim if gains.ki > 0 and reading > target { accumulated == holds_reading }
+  claim if gains.ki > 0 and reading <= target { accumulated == min(holds_reading, power.units) }
+  claim if gains.ki == 0 { accumulated == power.units }
 
   // With no ki, nothing would build the accumulated power up again as the block got there.
   var kept = power
